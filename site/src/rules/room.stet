@@ -1,0 +1,26 @@
+// An empty room. Whatever is neither floor nor the doorway is wall.
+import ./grid { Cell }
+
+// The width and the height include the outer walls, which are one cell thick.
+pub data Room { width: Int, height: Int, floor: List<Cell>, doorway: Cell }
+
+// Reads a plan in which `.` is floor, `@` is the doorway and `#` is wall.
+pub fn Room.from_plan(plan: Str) -> Room {
+  rows = plan.lines()
+  var floor = List<Cell>(), doorway: Cell? = none
+  for y, row in rows {
+    for x, mark in row.bytes {
+      if mark == '.' { floor.push(Cell { x, y }) }
+      if mark == '@' { doorway = Cell { x, y } }
+    }
+  }
+
+  Room {
+    width: rows[0].size,
+    height: rows.size,
+    floor,
+    doorway: doorway else panic("the plan has no doorway"),
+  }
+}
+
+pub fn Room.is_wall(self, cell: Cell) -> Bool { cell != @doorway and not @floor.has(cell) }
