@@ -1,5 +1,9 @@
 // The floor's square cells, and the four ways across them. x runs east, and y runs south.
-pub data Cell { x: Int, y: Int }
+
+// The limit is far beyond any kitchen, and keeps the sums in centimetres from overflowing.
+pub type Coordinate = Int where -1000 <= it <= 1000
+
+pub data Cell { x: Coordinate, y: Coordinate }
 
 // The directions are listed clockwise.
 pub type Direction = north | east | south | west
