@@ -1,11 +1,11 @@
+import ./helpers { at }
+
 const plan = """
   #####
   #...#
   #.#.#
   #@###
   """
-
-fn at(kind: Kind, x: Int, y: Int) -> Unit { Unit { kind, corner: Cell { x, y } } }
 
 test "a unit can't go in a wall, in the doorway or on another unit" {
   var kitchen = Kitchen(Room.from_plan(plan))

@@ -2,16 +2,19 @@
 import ./grid { Cell }
 
 // The width and the height include the outer walls, which are one cell thick.
-pub data Room { width: Int, height: Int, floor: List<Cell>, doorway: Cell }
+pub data Room { width: Int, height: Int, floor: List<Cell>, walls: List<Cell>, doorway: Cell }
 
 // Reads a plan in which `.` is floor, `@` is the doorway and `#` is wall.
 pub fn Room.from_plan(plan: Str) -> Room {
   rows = plan.lines()
-  var floor = List<Cell>(), doorway: Cell? = none
+  var floor = List<Cell>(), walls = List<Cell>(), doorway: Cell? = none
   for y, row in rows {
     for x, mark in row.bytes {
-      if mark == '.' { floor.push(Cell { x, y }) }
-      if mark == '@' { doorway = Cell { x, y } }
+      match mark {
+        '.' => floor.push(Cell { x, y })
+        '@' => doorway = Cell { x, y }
+        else => walls.push(Cell { x, y })
+      }
     }
   }
 
@@ -19,8 +22,11 @@ pub fn Room.from_plan(plan: Str) -> Room {
     width: rows[0].size,
     height: rows.size,
     floor,
+    walls,
     doorway: doorway else panic("the plan has no doorway"),
   }
 }
 
 pub fn Room.is_wall(self, cell: Cell) -> Bool { cell != @doorway and not @floor.has(cell) }
+
+pub fn Room.cells(self) -> List<Cell> { @floor + @walls + [@doorway] }
