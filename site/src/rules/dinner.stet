@@ -1,0 +1,51 @@
+// A whole recipe, acted out as far as its first blocked step.
+import ./grid { Cell }
+import ./kitchen { Kitchen }
+import ./scene { Scene, Step, Trouble, act_out, can_be_done, standing_place }
+
+pub data Failure { step: Size, trouble: Trouble }
+
+// There's a scene for each step that was begun.
+pub data Dinner { scenes: List<Scene>, failure: Failure? }
+
+// The cook comes in by the doorway, and starts each later step where the one before was done.
+fn starting_place(kitchen: Kitchen, steps: [Step], index: Int) -> Cell {
+  if index == 0 { return kitchen.room.doorway }
+  standing_place(kitchen, steps[index - 1]) else kitchen.room.doorway
+}
+
+spec fn goes_well(kitchen: Kitchen, steps: [Step], index: Int) -> Bool {
+  0 <= index < steps.size
+    and can_be_done(kitchen, starting_place(kitchen, steps, index), steps[index])
+}
+
+pub fn cook(kitchen: Kitchen, steps: [Step]) -> Dinner {
+  // Dinner is served only if every step can be done.
+  claim if result.failure is none {
+    every i in 0..steps.size { goes_well(kitchen, steps, i) }
+  }
+
+  // A failure names a step that's blocked, no earlier step is, and something is blamed for it.
+  claim if result.failure is some(failure) {
+    failure.step < steps.size
+      and not goes_well(kitchen, steps, failure.step)
+      and (every i in 0..failure.step { goes_well(kitchen, steps, i) })
+      and not failure.trouble.things().is_empty()
+  }
+
+  claim result.scenes.size
+    == if result.failure is some(failure) { failure.step + 1 } else { steps.size }
+
+  var scenes = List<Scene>()
+  for index, step in steps {
+    scene = act_out(kitchen, starting_place(kitchen, steps, index), step)
+    scenes.push(scene)
+    if scene.trouble is some(trouble) {
+      return Dinner { scenes, failure: Failure { step: index, trouble } }
+    }
+  }
+
+  Dinner { scenes, failure: none }
+}
+
+pub fn Dinner.paces(self) -> Int { @scenes.sum(scene => scene.paces()) }

@@ -1,0 +1,63 @@
+import ./helpers { at, fitted }
+import ./obstacles { Thing }
+import ./unit { Kind, Unit }
+
+const plan = """
+  #######
+  #.....#
+  #.....#
+  #.....#
+  #.....#
+  #@#####
+  """
+
+// The cook stands at (3, 3) to use it.
+const hob = at(:hob, 3, 4, facing: :north)
+
+fn opening(open: [Kind]) -> Step { Step { words: "", station: :hob, open } }
+
+fn failure_of(units: [Unit], steps: [Step]) -> (Int, List<Thing>)? {
+  cook(fitted(plan, units), steps).failure.map(it => (Int(it.step), it.trouble.things()))
+}
+
+test "doors may share the floor if they take turns" {
+  units = [hob, at(:oven, 2, 1), at(:fridge, 3, 1)]
+  expect failure_of(units, [opening([:oven]), opening([:fridge])]) is none
+  expect failure_of(units, [opening([:oven]), opening([:oven, :fridge])])
+    == (1, [Thing.door(:fridge), Thing.door(:oven)])
+}
+
+test "of two blocked steps, the earlier is named" {
+  units = [hob, at(:oven, 1, 1), at(:fridge, 4, 1), at(:cat, 4, 2)]
+  expect failure_of(units, [opening([]), opening([:fridge]), opening([:oven])])
+    == (1, [Thing.unit(:cat)])
+  expect failure_of(units, [opening([:oven]), opening([:fridge])]) == (0, [Thing.wall])
+}
+
+test "dinner goes as far as the first step that needs a missing unit" {
+  expect failure_of([hob], [opening([]), opening([:oven])]) == (1, [Thing.unit(:oven)])
+  expect failure_of([], [opening([])]) == (0, [Thing.unit(:hob)])
+  expect failure_of([], []) is none
+}
+
+test "a station that faces the wall has nowhere to stand" {
+  expect failure_of([at(:hob, 3, 4)], [opening([])]) == (0, [Thing.wall])
+}
+
+test "an open drawer can cut the cook off from another door" {
+  units = [
+    at(:hob, 1, 1),
+    at(:drawers, 3, 1),
+    at(:sink, 3, 3, facing: :west),
+    at(:fridge, 5, 4, facing: :north, hinge: :right),
+  ]
+  expect failure_of(units, [opening([:drawers]), opening([:fridge])]) is none
+  expect failure_of(units, [opening([:drawers, :fridge])]) == (0, [Thing.door(:drawers)])
+}
+
+test "paces count the way in, and each errand there and back" {
+  kitchen = fitted(plan, [hob, at(:oven, 2, 1), at(:drawers, 5, 1)])
+
+  // It's four paces to the hob, two to the oven's front and two to the side of the drawer.
+  expect cook(kitchen, [opening([:oven]), opening([:drawers])]).paces() == 4 + 2 * 2 + 2 * 2
+}

@@ -1,0 +1,100 @@
+// One step of a recipe. The cook walks to a station with every door shut, the step's doors swing
+// open together, and the cook goes to each of them and back. Then they shut again.
+import ./grid { Cell }
+import ./kitchen { Kitchen }
+import ./obstacles { Bump, Thing, Walk, bumps, door_of, free_cells, hits, solid_things, walk }
+import ./route { can_reach, is_route }
+import ./unit { Kind }
+
+pub data Step { words: Text, station: Kind, open: List<Kind> }
+
+// These are in the order in which the cook would meet them.
+pub type Trouble =
+  | unfitted(List<Kind>)
+  | no_way_to_station(Walk)
+  | bumped(List<Bump>)
+  | out_of_reach(Kind, Walk)
+
+pub fn Trouble.things(self) -> List<Thing> {
+  match self {
+    :unfitted(kinds) => kinds.map(kind => Thing.unit(kind))
+    :no_way_to_station(blocked) | :out_of_reach(_, blocked) => blocked.in_the_way
+    :bumped(hit) => hit.map(bump => bump.against)
+  }
+}
+
+// The walks that the cook finishes. `errands` has one for each of the step's doors, in order, and
+// stops short if there's trouble.
+pub data Scene { approach: List<Cell>, errands: List<List<Cell>> = [], trouble: Trouble? = none }
+
+pub fn standing_place(kitchen: Kitchen, step: Step) -> Cell? {
+  kitchen.units.get(step.station).map(station => station.front())
+}
+
+fn reaching_cells(kitchen: Kitchen, kind: Kind) -> List<Cell> {
+  door = door_of(kitchen, kind) else panic("a recipe opens a unit that has no door")
+  door.reaching_cells()
+}
+
+// This is the rule of the game, for a cook who is at `start` when the step begins.
+pub spec fn can_be_done(kitchen: Kitchen, start: Cell, step: Step) -> Bool {
+  opaque
+
+  place = standing_place(kitchen, step) else return false
+  (every kind in step.open { kitchen.units.has(kind) })
+    and can_reach(start, [place], free_cells(kitchen, solid_things([])))
+    and bumps(kitchen, step.open, place).is_empty()
+    and every kind in step.open { can_fetch(kitchen, place, step.open, kind) }
+}
+
+spec fn can_fetch(kitchen: Kitchen, place: Cell, open: [Kind], kind: Kind) -> Bool {
+  can_reach(place, reaching_cells(kitchen, kind), free_cells(kitchen, solid_things(open)))
+}
+
+pub fn act_out(kitchen: Kitchen, start: Cell, step: Step) -> Scene {
+  claim (result.trouble is none) == can_be_done(kitchen, start, step)
+  claim if result.trouble is some(trouble) { not trouble.things().is_empty() }
+  claim if result.trouble is some(:bumped(hit)) {
+    standing_place(kitchen, step) is some(place) and hit == bumps(kitchen, step.open, place)
+  }
+
+  unfitted = ([step.station] + step.open).filter(kind => not kitchen.units.has(kind))
+  if not unfitted.is_empty() {
+    return Scene { approach: [start], trouble: :unfitted(unfitted) }
+  }
+
+  place = kitchen.units[step.station].front()
+  approach = walk(kitchen, solid_things([]), start, [place])
+  if not approach.in_the_way.is_empty() {
+    return Scene { approach: [start], trouble: :no_way_to_station(approach) }
+  }
+
+  hit = bumps(kitchen, step.open, place)
+  if not hit.is_empty() {
+    return Scene { approach: approach.route, trouble: :bumped(hit) }
+  }
+
+  (errands, trouble) = run_errands(kitchen, place, step.open)
+  Scene { approach: approach.route, errands, trouble }
+}
+
+fn run_errands(kitchen: Kitchen, place: Cell, open: [Kind]) -> (List<List<Cell>>, Trouble?) {
+  claim (result.1 is none) == every kind in open { can_fetch(kitchen, place, open, kind) }
+  claim if result.1 is some(trouble) {
+    trouble is :out_of_reach(_, _) and not trouble.things().is_empty()
+  }
+
+  var errands = List<List<Cell>>()
+  for kind in open {
+    errand = walk(kitchen, solid_things(open), place, reaching_cells(kitchen, kind))
+    if not errand.in_the_way.is_empty() { return (errands, :out_of_reach(kind, errand)) }
+    errands.push(errand.route)
+  }
+
+  (errands, none)
+}
+
+// The cook comes back from each errand by the way they went.
+pub fn Scene.paces(self) -> Int {
+  @approach.size - 1 + @errands.sum(route => 2 * (route.size - 1))
+}
