@@ -1,8 +1,8 @@
 // The things that can be in the way, of the cook or of a door.
 import ./grid { Cell }
 import ./kitchen { Kitchen }
-import ./route { can_reach, find_route, is_route }
-import ./swing { Swing, swing_of }
+import ./route { are_neighbours, can_reach, find_route, is_route }
+import ./swing { Swing, cell_size, swing_of }
 import ./unit { Kind }
 
 // As a thing, a door is one that's open.
@@ -58,7 +58,20 @@ pub fn Thing.is_across(self, kitchen: Kitchen, route: [Cell]) -> Bool {
   false
 }
 
-pub fn walk(kitchen: Kitchen, solid: [Thing], start: Cell, goals: [Cell]) -> Walk {
+// The walk has no jumps, and doesn't pass through a wall or a unit.
+pub spec fn is_safe_walk(kitchen: Kitchen, route: [Cell]) -> Bool {
+  opaque
+
+  every i in 1..route.size {
+    are_neighbours(route[i - 1], route[i])
+      and not kitchen.room.is_wall(route[i])
+      and every _, unit in kitchen.units { not unit.occupies(route[i]) }
+  }
+}
+
+pub fn walk(kitchen: Kitchen, open: [Kind], start: Cell, goals: [Cell]) -> Walk {
+  spec solid = solid_things(open)
+  claim if result.in_the_way.is_empty() { is_safe_walk(kitchen, result.route) }
   claim result.in_the_way.is_empty() == can_reach(start, goals, free_cells(kitchen, solid))
   claim is_route(result.route, start, goals, kitchen.room.cells())
 
@@ -67,16 +80,27 @@ pub fn walk(kitchen: Kitchen, solid: [Thing], start: Cell, goals: [Cell]) -> Wal
     result.in_the_way.has(thing) == (solid.has(thing) and thing.is_across(kitchen, result.route))
   }
 
-  free = free_cells(kitchen, solid)
+  things = solid_things(open)
+  free = free_cells(kitchen, things)
   if find_route(start, goals, free) is some(route) {
     prove every thing in solid { not thing.is_across(kitchen, route) }
+    prove things.has(:wall) and every kind: Kind { things.has(:unit(kind)) }
+    prove every cell in free { not Thing.wall.is_on(kitchen, cell) }
+    prove every cell in free {
+      every kind: Kind { not Thing.unit(kind).is_on(kitchen, cell) }
+    }
+
+    prove every cell in free {
+      not kitchen.room.is_wall(cell) and every _, unit in kitchen.units { not unit.occupies(cell) }
+    }
+
     return Walk { route, in_the_way: [] }
   }
 
-  route = least_blocked_route(kitchen, solid, start, goals)
+  route = least_blocked_route(kitchen, things, start, goals)
   prove not is_route(route, start, goals, free)
   prove any i in 1..route.size { not free.has(route[i]) }
-  Walk { route, in_the_way: solid.filter(thing => thing.is_across(kitchen, route)) }
+  Walk { route, in_the_way: things.filter(thing => thing.is_across(kitchen, route)) }
 }
 
 // Goes round each thing in turn if that's still possible, and so goes through only those that
@@ -98,7 +122,21 @@ fn least_blocked_route(kitchen: Kitchen, solid: [Thing], start: Cell, goals: [Ce
 
 pub data Bump { door: Kind, against: Thing }
 
+// If this says that a door misses something, it has no square centimetre in common with it.
 pub fn hits(kitchen: Kitchen, door: Kind, thing: Thing) -> Bool {
+  claim if not result and door_of(kitchen, door) is some(swing) {
+    match thing {
+      :door(kind) => if kind != door and door_of(kitchen, kind) is some(other) {
+        every cell: Cell { swing.misses_in(other, cell) }
+      }
+      else => every cell: Cell {
+        every x in 0..cell_size, y in 0..cell_size {
+          if swing.sweeps(cell, x, y) { not thing.is_on(kitchen, cell) }
+        }
+      }
+    }
+  }
+
   swing = door_of(kitchen, door) else return false
   match thing {
     :door(kind) => kind != door and door_of(kitchen, kind) is some(other) and swing.crosses(other)

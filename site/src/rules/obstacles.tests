@@ -11,7 +11,7 @@ const galley = """
 const doorway = Cell { x: 1, y: 4 }
 
 fn in_the_way(kitchen: Kitchen, open: [Kind], x: Int, y: Int) -> List<Thing> {
-  walk(kitchen, solid_things(open), doorway, [Cell { x, y }]).in_the_way
+  walk(kitchen, open, doorway, [Cell { x, y }]).in_the_way
 }
 
 test "a thing that the cook can walk round isn't in the way" {

@@ -2,8 +2,10 @@
 // open together, and the cook goes to each of them and back. Then they shut again.
 import ./grid { Cell }
 import ./kitchen { Kitchen }
-import ./obstacles { Bump, Thing, Walk, bumps, door_of, free_cells, hits, solid_things, walk }
-import ./route { can_reach, is_route }
+import ./obstacles {
+  Bump, Thing, Walk, bumps, door_of, free_cells, is_safe_walk, solid_things, walk,
+}
+import ./route { can_reach }
 import ./unit { Kind }
 
 pub data Step { words: Text, station: Kind, open: List<Kind> }
@@ -54,6 +56,11 @@ spec fn can_fetch(kitchen: Kitchen, place: Cell, open: [Kind], kind: Kind) -> Bo
 pub fn act_out(kitchen: Kitchen, start: Cell, step: Step) -> Scene {
   claim (result.trouble is none) == can_be_done(kitchen, start, step)
   claim if result.trouble is some(trouble) { not trouble.things().is_empty() }
+
+  // Whatever happens, the cook never jumps, or walks through a wall or a unit.
+  claim is_safe_walk(kitchen, result.approach)
+  claim every errand in result.errands { is_safe_walk(kitchen, errand) }
+
   claim if result.trouble is some(:bumped(hit)) {
     standing_place(kitchen, step) is some(place) and hit == bumps(kitchen, step.open, place)
   }
@@ -64,7 +71,7 @@ pub fn act_out(kitchen: Kitchen, start: Cell, step: Step) -> Scene {
   }
 
   place = kitchen.units[step.station].front()
-  approach = walk(kitchen, solid_things([]), start, [place])
+  approach = walk(kitchen, [], start, [place])
   if not approach.in_the_way.is_empty() {
     return Scene { approach: [start], trouble: :no_way_to_station(approach) }
   }
@@ -79,6 +86,7 @@ pub fn act_out(kitchen: Kitchen, start: Cell, step: Step) -> Scene {
 }
 
 fn run_errands(kitchen: Kitchen, place: Cell, open: [Kind]) -> (List<List<Cell>>, Trouble?) {
+  claim every errand in result.0 { is_safe_walk(kitchen, errand) }
   claim (result.1 is none) == every kind in open { can_fetch(kitchen, place, open, kind) }
   claim if result.1 is some(trouble) {
     trouble is :out_of_reach(_, _) and not trouble.things().is_empty()
@@ -86,7 +94,9 @@ fn run_errands(kitchen: Kitchen, place: Cell, open: [Kind]) -> (List<List<Cell>>
 
   var errands = List<List<Cell>>()
   for kind in open {
-    errand = walk(kitchen, solid_things(open), place, reaching_cells(kitchen, kind))
+    invariant every errand in errands { is_safe_walk(kitchen, errand) }
+
+    errand = walk(kitchen, open, place, reaching_cells(kitchen, kind))
     if not errand.in_the_way.is_empty() { return (errands, :out_of_reach(kind, errand)) }
     errands.push(errand.route)
   }

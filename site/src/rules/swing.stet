@@ -147,13 +147,13 @@ pub fn Swing.shared_spot(self, other: Swing) -> Spot? {
 
 pub fn Swing.crosses(self, other: Swing) -> Bool { @shared_spot(other) is not none }
 
-spec fn Swing.sweeps(self, cell: Cell, x: Offset, y: Offset) -> Bool {
+pub spec fn Swing.sweeps(self, cell: Cell, x: Offset, y: Offset) -> Bool {
   opaque
 
   @covers(spot_in(cell, x, y))
 }
 
-spec fn Swing.misses_in(self, other: Swing, cell: Cell) -> Bool {
+pub spec fn Swing.misses_in(self, other: Swing, cell: Cell) -> Bool {
   every x in 0..cell_size, y in 0..cell_size {
     not (@sweeps(cell, x, y) and other.sweeps(cell, x, y))
   }
