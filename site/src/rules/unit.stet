@@ -22,6 +22,8 @@ pub table Kind | label: Str   | width: Width | door: Door? {
   cat          | "cat"        | 1            | none
 }
 
+pub fn Kind.can_flip(self) -> Bool { @door == :hinged or self == :sink }
+
 // Left and right are those of someone who stands in front of the unit and looks at it.
 pub type Side = left | right
 

@@ -1,0 +1,67 @@
+// Puts units, steps and trouble into English.
+import ./rules/obstacles { Bump, Thing }
+import ./rules/scene { Step, Trouble }
+import ./rules/unit { Kind, Unit }
+
+pub fn capitalized(text: Str) -> Text { text[..1].upper_ascii() + text[1..] }
+
+// Gives "a", "a and b" or "a, b and c".
+pub fn listed(names: [Text]) -> Text {
+  if names.size < 2 { return names.join("") }
+  "{names[..names.size - 1].join(", ")} and {names[names.size - 1]}"
+}
+
+fn door_name(kind: Kind) -> Text {
+  match kind {
+    :back_door => "back door"
+    :drawers => "top drawer"
+    else => "{kind.label} door"
+  }
+}
+
+fn name_of(thing: Thing) -> Text {
+  match thing {
+    :wall => "the wall"
+    :cook(_) => "the cook"
+    :unit(kind) => "the {kind.label}"
+    :door(kind) => "the {door_name(kind)}"
+  }
+}
+
+fn names_of(things: [Thing]) -> Text { listed(things.map(name_of)) }
+
+// Says what went wrong in a step, and names each thing that's to blame.
+pub fn explain(step: Step, trouble: Trouble) -> List<Text> {
+  station = step.station.label
+  things = names_of(trouble.things())
+  match trouble {
+    :unfitted(_) => ["Still waiting to be fitted: {things}."]
+    :no_way_to_station(_) if trouble.things() == [Thing.wall] => [
+      "The {station} faces the wall, so the cook has nowhere to stand.",
+    ]
+    :no_way_to_station(_) => ["The cook can't get to the {station}.", "In the way: {things}."]
+    :out_of_reach(kind, _) => [
+      "The cook can't get to the open {kind.label}.",
+      "In the way: {things}.",
+    ]
+    :bumped(bumps) => step.open.filter_map(door => explain_bumps(door, bumps))
+  }
+}
+
+fn explain_bumps(door: Kind, bumps: [Bump]) -> Text? {
+  things = bumps.filter(bump => bump.door == door and not is_repeat(bump)).map(bump => bump.against)
+  if things.is_empty() { return none }
+  "The {door_name(door)} hits {names_of(things)}."
+}
+
+// Two doors that clash are each listed against the other, but it's enough to say so once.
+fn is_repeat(bump: Bump) -> Bool { bump.against is :door(other) and Int(other) < Int(bump.door) }
+
+// For a screen reader. The rows and columns count from the inside of the outer wall.
+pub fn describe(unit: Unit) -> Text {
+  place = "row {unit.corner.y}, column {unit.corner.x}"
+  if unit.kind == :cat { return place }
+  side = if unit.kind == :sink { "basin" } else { "hinge" }
+  hinge = if unit.kind.can_flip() { ", {side} on the {unit.hinge.name}" } else { "" }
+  "{place}, facing {unit.facing.name}{hinge}"
+}
