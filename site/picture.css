@@ -1,0 +1,66 @@
+/* The picture of the kitchen. Lengths here are centimetres of floor. */
+#board { display: block; width: 100%; height: 100%; user-select: none }
+#board text { text-anchor: middle }
+
+[data-kind=fridge] { --paint: #86d3c4 }
+[data-kind=oven] { --paint: #f58c68 }
+[data-kind=cupboard] { --paint: #f4c552 }
+[data-kind=freezer] { --paint: #97c3f3 }
+[data-kind=larder] { --paint: #c5a3dc }
+[data-kind=back_door] { --paint: #a4cc76 }
+[data-kind=drawers] { --paint: #f5a9bd }
+[data-kind=dishwasher] { --paint: #a9b2f0 }
+[data-kind=worktop] { --paint: #dfb588 }
+[data-kind=hob] { --paint: #b4b8b6 }
+[data-kind=sink] { --paint: #cbd8dc }
+[data-kind=cat] { --paint: #f0a24f }
+[data-kind] { --shade: color-mix(in oklab, var(--paint) 68%, #20180f) }
+
+/* The room */
+.walls { fill: light-dark(#2b5254, #47706f) }
+.tile { fill: #fffbf0; stroke: #e6d9bd; stroke-width: 0.6 }
+.tile.shaded { fill: #f1e7d0 }
+.threshold { fill: #e3cda3 }
+.mat { fill: #c79a62 }
+.mat-stitch { fill: none; stroke: #fff3dc; stroke-dasharray: 3 3 }
+.tray { fill: light-dark(#eddfc2, #243233); stroke: light-dark(#cdb88f, #4a5f60); stroke-dasharray: 5 4 }
+.tray-label { fill: var(--muted-foreground); font-size: 7.5px; font-weight: 600; letter-spacing: 0.1em; text-transform: uppercase }
+
+/* The units */
+.glides { transition: transform 0.16s ease-out }
+.mirrored { transform: scaleX(-1) }
+.arc { fill: var(--paint); fill-opacity: 0.36; stroke: var(--shade); stroke-dasharray: 3 2.5; stroke-linejoin: round }
+.body, .door, .inside { stroke: var(--ink); stroke-width: 1.3 }
+.body { fill: var(--paint) }
+[data-kind=hob] .body { fill: #454c4d }
+.door { fill: var(--shade) }
+.inside { fill: #fffdf7 }
+.handle, .hinge { fill: #fffdf7; stroke: var(--ink); stroke-width: 1.2 }
+.hinge { fill: var(--ink); stroke: #fffdf7 }
+.emblem { color: var(--ink) }
+.emblem svg { width: 20px; height: 20px; font-size: 20px }
+.name { fill: var(--ink); font-size: 8.5px; font-weight: 700 }
+.tag { fill: #fffdf7; stroke: var(--ink); stroke-width: 0.8 }
+
+.contents, .grain, .grip, .burner, .knobs, .tap, .stripes, .tail, .whiskers { fill: none; stroke-linecap: round }
+.contents { stroke: #7c888b; stroke-width: 2 }
+.grain { stroke: var(--shade); stroke-width: 1.5; opacity: 0.5 }
+.chopping-board { fill: #f8e6c4; stroke: var(--shade) }
+.tomato { fill: #e2472f }
+.herb { fill: #5d9c4a }
+.knife { fill: #8b979b }
+.grip { stroke: var(--ink); stroke-width: 3 }
+.burner { stroke: #f58c68; stroke-width: 1.8 }
+.knobs { stroke: var(--ink); stroke-width: 6 }
+.basin { fill: #8fc6de; stroke: var(--ink) }
+.plughole { fill: var(--ink) }
+.tap { stroke: #56656a; stroke-width: 4 }
+.cushion { fill: #b9524a; stroke: var(--ink); stroke-width: 1.3 }
+.fur { fill: var(--paint); stroke: #7a4313; stroke-linejoin: round }
+.stripes { stroke: #b8681f; stroke-width: 2.5 }
+.tail { stroke: #f7c58b; stroke-width: 6 }
+.whiskers { stroke: #4a2a0c; stroke-width: 1.1 }
+
+@media (prefers-reduced-motion: reduce) {
+  #board * { transition: none; animation: none }
+}

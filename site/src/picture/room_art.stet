@@ -1,0 +1,56 @@
+// The empty room and the tray, seen from above.
+import ../rules/room { Room }
+import ./layout { middle_of, picture_size, tile, tray_height, tray_top }
+
+// The outer walls fill whole cells in the rules, but only this much of them is drawn.
+const wall_thickness = 16.0
+
+pub view RoomPlan(room: Room) {
+  live inset = tile - wall_thickness
+
+  <g aria-hidden="true">
+    <rect
+      class="walls"
+      x={@inset}
+      y={@inset}
+      width={F64(room.width) * tile - 2.0 * @inset}
+      height={F64(room.height) * tile - 2.0 * @inset}
+      rx="9"
+    />
+    for cell in room.floor key (cell.x, cell.y) {
+      <rect
+        class="tile"
+        class.shaded={(cell.x + cell.y) % 2 == 0}
+        x={F64(cell.x) * tile}
+        y={F64(cell.y) * tile}
+        width={tile}
+        height={tile}
+      />
+    }
+    <Doorway room={room}/>
+  </g>
+}
+
+// The way that someone in the doorway faces to look into the room.
+pub fn degrees_inward(room: Room) -> F64 {
+  if room.doorway.x == 0 { 270.0 } else if room.doorway.x == room.width - 1 { 90.0 } else { 180.0 }
+}
+
+view Doorway(room: Room) {
+  live middle = middle_of(room.doorway)
+
+  <g transform="translate({@middle.x} {@middle.y}) rotate({degrees_inward(room)})">
+    <rect class="threshold" x="-28" y="13" width="56" height="17.5"/>
+    <rect class="mat" x="-26" y="-24" width="52" height="36" rx="5"/>
+    <rect class="mat-stitch" x="-22" y="-20" width="44" height="28" rx="3"/>
+  </g>
+}
+
+pub view Tray(room: Room, label: Str) {
+  live width = picture_size(room).x
+
+  <g aria-hidden="true" transform="translate(0 {tray_top(room)})">
+    <rect class="tray" x="4" y="2" width={@width - 8.0} height={tray_height - 6.0} rx="12"/>
+    <text class="tray-label" x={@width / 2.0} y="15">{label}</text>
+  </g>
+}
