@@ -1,5 +1,5 @@
 /* The picture of the kitchen. Lengths here are centimetres of floor. */
-#board { display: block; width: 100%; height: 100%; user-select: none }
+#board { display: block; width: 100%; height: 100%; overflow: visible; user-select: none; touch-action: none }
 #board text { text-anchor: middle }
 
 [data-kind=fridge] { --paint: #86d3c4 }
@@ -41,6 +41,14 @@
 .emblem svg { width: 20px; height: 20px; font-size: 20px }
 .name { fill: var(--ink); font-size: 8.5px; font-weight: 700 }
 .tag { fill: #fffdf7; stroke: var(--ink); stroke-width: 0.8 }
+
+.piece { cursor: grab; outline: none }
+.piece.fixed { cursor: pointer }
+.piece.lifted { opacity: 0.4 }
+.dragging, .dragging .piece { cursor: grabbing }
+.dragging .glides { transition: none }
+.carried { filter: drop-shadow(0 4px 4px #0005); opacity: 0.92 }
+.selection { fill: none; stroke: #e0432a; stroke-width: 2.5 }
 
 .contents, .grain, .grip, .burner, .knobs, .tap, .stripes, .tail, .whiskers { fill: none; stroke-linecap: round }
 .contents { stroke: #7c888b; stroke-width: 2 }

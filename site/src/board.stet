@@ -1,15 +1,22 @@
 // The picture of the kitchen.
 import ./game
-import ./picture/layout { centre_of, picture_size, tray_place, tray_scale }
+import ./hand
+import ./picture/layout { centre_of, length_of, picture_size, tray_scale }
 import ./picture/room_art { RoomPlan, Tray }
 import ./picture/unit_art { Arc, At, Oriented, UnitArt }
-import ./rules/grid { Cell }
 import ./rules/unit { Kind, Unit }
 import ./words { capitalized, describe }
+
+// A unit that's being dragged is shown where it would land.
+fn shown(kind: Kind) -> Unit? {
+  if hand.landing is some(unit) and unit.kind == kind { unit } else { game.kitchen.units.get(kind) }
+}
 
 pub view Board() {
   live room = game.kitchen.room
   live size = picture_size(@room)
+  live kinds = game.puzzle.answer.map(unit => unit.kind)
+  live is_all_fitted = @kinds.all(kind => game.kitchen.units.has(kind))
 
   <svg
     id="board"
@@ -17,11 +24,20 @@ pub view Board() {
     viewBox="0 0 {@size.x} {@size.y}"
     role="group"
     aria-label="The kitchen"
+    class.dragging={hand.dragged is not none}
+    on.pointerdown={hand.press(event)}
+    on.pointermove={hand.follow(event)}
+    on.pointerup={hand.release(event)}
+    on.pointercancel={hand.let_go()}
   >
     <RoomPlan room={@room}/>
-    <Tray room={@room} label="Delivery"/>
-    for unit in game.kitchen.units.values() key unit.kind { <Sweep unit={unit}/> }
-    for unit in game.puzzle.answer key unit.kind { <Piece kind={unit.kind}/> }
+    <Tray
+      room={@room}
+      label={if @is_all_fitted { "Drag a unit here to send it back" } else { "Delivery" }}
+    />
+    for unit in @kinds.filter_map(kind => shown(kind)) key unit.kind { <Sweep unit={unit}/> }
+    for kind in @kinds { <Piece kind={kind}/> }
+    if hand.dragged is some(held) { <Carried held={held}/> }
   </svg>
 }
 
@@ -33,20 +49,50 @@ view Sweep(unit: Unit) {
 
 // A unit, which is either in the room or on the tray.
 view Piece(kind: Kind) {
-  live fitted = game.kitchen.units.get(kind)
+  live fitted = shown(kind)
+  live unit = @fitted else hand.unfitted(kind)
   live place = @fitted.map(describe) else "in the delivery"
-  live point =
-    @fitted.map(centre_of) else tray_place(game.kitchen.room, game.puzzle.delivered(), kind)
 
   <g
     id="unit-{kind.name}"
     class="piece"
+    class.fixed={game.is_fixed(kind)}
+    class.lifted={hand.dragged?.unit.kind == kind}
     data-kind={kind.name}
     role="img"
     aria-label="{capitalized(kind.label)}, {@place}"
   >
-    <At point={@point} scale={if @fitted is none { tray_scale } else { 1.0 }}>
-      <UnitArt unit={@fitted else Unit { kind, corner: Cell { x: 0, y: 0 } }}/>
+    <At
+      point={@fitted.map(centre_of) else hand.place_on_tray(kind)}
+      scale={if @fitted is none { tray_scale } else { 1.0 }}
+    >
+      <UnitArt unit={@unit}/>
+      if game.selected == kind {
+        length = length_of(kind)
+        <Oriented unit={@unit}>
+          <rect
+            class="selection"
+            x={-length / 2.0 - 2.0}
+            y="-32"
+            width={length + 4.0}
+            height="65"
+            rx="8"
+          />
+        </Oriented>
+      }
     </At>
+  </g>
+}
+
+view Carried(held: hand.Grab) {
+  live centre = held.at + held.offset
+
+  <g
+    class="carried"
+    data-kind={held.unit.kind.name}
+    transform="translate({@centre.x} {@centre.y})"
+    aria-hidden="true"
+  >
+    <UnitArt unit={hand.landing else held.unit}/>
   </g>
 }

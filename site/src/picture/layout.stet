@@ -47,3 +47,23 @@ pub fn tray_place(room: Room, delivered: [Kind], kind: Kind) -> Point {
 fn tray_width(kinds: [Kind]) -> F64 {
   F64(kinds.sum(kind => Int(kind.width))) * tile * tray_scale + F64(kinds.size) * tray_gap
 }
+
+// Where a pointer is in the picture, which is centred in its element and may not fill it.
+pub fn point_of(event: PointerEvent, room: Room) -> Point {
+  size = picture_size(room)
+  scale = min(event.width / size.x, event.height / size.y)
+  from_middle = Point { x: event.x - event.width / 2.0, y: event.y - event.height / 2.0 }
+  size / 2.0 + from_middle / scale
+}
+
+pub fn cell_at(point: Point) -> Cell {
+  Cell {
+    x: (point.x / tile).floor().to_int_clamped(-99, 99),
+    y: (point.y / tile).floor().to_int_clamped(-99, 99),
+  }
+}
+
+// The unit, moved to the whole cells that bring its centre nearest to a point.
+pub fn snapped_to(unit: Unit, point: Point) -> Unit {
+  Unit { ..unit, corner: cell_at(point - (centre_of(unit) - middle_of(unit.corner))) }
+}

@@ -1,0 +1,111 @@
+// Picking, tapping and dragging units with a mouse or a finger.
+import ./game
+import ./picture/layout {
+  Point, cell_at, centre_of, length_of, point_of, snapped_to, tile, tray_place, tray_top,
+}
+import ./rules/grid { Cell }
+import ./rules/placing { facing_the_room }
+import ./rules/unit { Kind, Unit }
+
+// A press that moves less than this many centimetres is a tap.
+const tap_distance = 7.0
+
+// `unit` is as it stood when it was pressed, and `offset` leads from the pointer to its centre.
+pub data Grab {
+  unit: Unit,
+  pointer: Int,
+  start: Point,
+  at: Point,
+  offset: Point,
+  is_drag: Bool = false,
+}
+
+var grab: Grab? = none
+
+pub live dragged: Grab? = if @grab is some(held) and held.is_drag { held } else { none }
+
+// Where the dragged unit would go if it were dropped now.
+pub live landing: Unit? = if @dragged is some(held) and game.kitchen.has_room_for(target_of(held)) {
+  target_of(held)
+} else {
+  none
+}
+
+fn target_of(held: Grab) -> Unit { settled(held.unit, held.at + held.offset) }
+
+fn settled(unit: Unit, point: Point) -> Unit {
+  facing_the_room(game.kitchen.room, snapped_to(unit, point))
+}
+
+// A unit as it stands on the tray, where its cell means nothing.
+pub fn unfitted(kind: Kind) -> Unit { Unit { kind, corner: Cell { x: 0, y: 0 } } }
+
+pub fn place_on_tray(kind: Kind) -> Point {
+  tray_place(game.kitchen.room, game.puzzle.delivered(), kind)
+}
+
+// The unit that's at a point, in the room or on the tray, and its centre.
+fn unit_at(point: Point) -> (Unit, Point)? {
+  if game.kitchen.units.values().first_where(unit => unit.occupies(cell_at(point))) is some(unit) {
+    return (unit, centre_of(unit))
+  }
+
+  kind = try game.puzzle.delivered().first_where(waiting => {
+    away = point - place_on_tray(waiting)
+    not game.kitchen.units.has(waiting)
+      and away.x.abs() < length_of(waiting) * 0.45
+      and away.y.abs() < tile / 2.0
+  })
+
+  (unfitted(kind), place_on_tray(kind))
+}
+
+pub fn press(event: PointerEvent) {
+  if event.button != 0 or @grab is not none { return }
+  point = point_of(event, game.kitchen.room)
+  (unit, centre) = unit_at(point) else return press_floor(point)
+  @grab = Grab { unit, pointer: event.id, start: point, at: point, offset: centre - point }
+  game.select(unit.kind)
+}
+
+// Picking a unit on the tray and then a tile does the same as dragging it there.
+fn press_floor(point: Point) {
+  if game.selected is some(kind)
+      and not game.kitchen.units.has(kind)
+      and game.kitchen.room.floor.has(cell_at(point)) {
+    game.put(settled(unfitted(kind), point))
+  } else {
+    game.select(none)
+  }
+}
+
+pub fn follow(event: PointerEvent) {
+  held = @grab else return
+  if held.pointer != event.id { return }
+  at = point_of(event, game.kitchen.room)
+  is_drag = held.is_drag or (at - held.start).length() > tap_distance
+  if is_drag and game.is_fixed(held.unit.kind) {
+    game.refuse_to_move(held.unit.kind)
+    let_go()
+  } else {
+    @grab = Grab { ..held, at, is_drag }
+  }
+}
+
+pub fn release(event: PointerEvent) {
+  held = @grab else return
+  if held.pointer != event.id { return }
+  if held.is_drag { drop(held) }
+  let_go()
+}
+
+fn drop(held: Grab) {
+  if (held.at + held.offset).y > tray_top(game.kitchen.room) {
+    game.send_back(held.unit.kind)
+  } else {
+    game.put(target_of(held))
+  }
+}
+
+// Leaves the unit where it was.
+pub fn let_go() { @grab = none }

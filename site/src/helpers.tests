@@ -1,0 +1,33 @@
+// What the page tests have in common.
+import test_tabs { BrowserTab, css }
+import ./rules/unit { Kind }
+
+pub const board = "#board"
+
+pub fn piece(kind: Kind) -> Text { css("#unit-{kind.name}") }
+
+// What a screen reader is told about where a unit is.
+pub fn place_of(tab: BrowserTab, kind: Kind) -> Text {
+  tab.name_of(piece(kind)).cut_text(", ").1 else panic("the label has no place")
+}
+
+pub fn point_at_cell(tab: BrowserTab, x: Int, y: Int) {
+  tab.point_at(css(board), F64(x) * 60.0 + 30.0, F64(y) * 60.0 + 30.0)
+}
+
+pub fn click_cell(tab: BrowserTab, x: Int, y: Int) {
+  point_at_cell(tab, x, y)
+  tab.pointer_down()
+  tab.pointer_up()
+}
+
+pub fn pick_up(tab: BrowserTab, kind: Kind) {
+  tab.hover(piece(kind))
+  tab.pointer_down()
+}
+
+pub fn drag_to(tab: BrowserTab, kind: Kind, x: Int, y: Int) {
+  pick_up(tab, kind)
+  point_at_cell(tab, x, y)
+  tab.pointer_up()
+}
