@@ -5,6 +5,7 @@
 
 :root {
   --radius: 12px;
+  --font-size: 15px;
   --font-heading: "Iowan Old Style", "Palatino Linotype", Palatino, Georgia, serif;
   --paper: light-dark(#f7eedc, #1a2526);
   --sheet: light-dark(#fffcf4, #243233);
@@ -36,6 +37,12 @@ main { display: grid; grid-template-columns: minmax(0, 1fr) 25rem; gap: 2rem }
 .workshop { display: grid; grid-template-rows: minmax(0, 1fr) auto; gap: 0.5rem; min-height: 0 }
 aside { display: flex; flex-direction: column; justify-content: safe center; gap: 0.75rem; min-height: 0 }
 
+/* The toolbar */
+.toolbar { display: flex; flex-wrap: wrap; justify-content: center; gap: 0.4rem 1.5rem }
+.toolbar [role=group] { display: flex; gap: 0.35rem }
+.advice { flex-basis: 100%; margin: 0; color: var(--muted-foreground); text-align: center }
+.advice.refused { color: var(--bad); font-weight: 600 }
+
 /* The recipe card */
 .recipe {
   min-height: 0;
@@ -48,7 +55,7 @@ aside { display: flex; flex-direction: column; justify-content: safe center; gap
   box-shadow: 0 8px 24px -14px #0006;
 }
 .recipe hgroup p { margin: 0; font-size: 0.75rem; font-weight: 600; letter-spacing: 0.1em; text-transform: uppercase }
-.recipe h2 { margin: 0; font-size: 1.75rem }
+.recipe h2 { margin: 0; font-family: var(--font-heading); font-size: 1.75rem }
 .recipe .tip { margin: 0.4rem 0 0.8rem; color: var(--muted-foreground) }
 .recipe ol { margin: 0; padding: 0; list-style: none }
 .recipe li { margin: 0; border-top: 1px dashed var(--rule) }

@@ -1,15 +1,19 @@
 // A puzzle about fitting a tiny kitchen so that its doors can open.
+import widgets/tooltips
 import ./board { Board }
+import ./commands
 import ./recipe { Recipe }
+import ./toolbar { Toolbar }
 
 view Page() {
-  <div class="page">
+  <div class="page" on.keydown={commands.hear(event)}>
     <header class="masthead">
       <h1>"Every Door " <em>"Must"</em> " Open"</h1>
     </header>
     <main>
-      <div class="workshop"><Board/></div>
+      <div class="workshop"><Board/><Toolbar/></div>
       <aside><Recipe/></aside>
     </main>
+    <tooltips.Tooltips/>
   </div>
 }

@@ -53,14 +53,23 @@ view Piece(kind: Kind) {
   live unit = @fitted else hand.unfitted(kind)
   live place = @fitted.map(describe) else "in the delivery"
 
+  fn activate() {
+    game.select(kind)
+    if game.kitchen.units.has(kind) { hand.tap_again() } else { game.fit_anywhere(kind) }
+  }
+
   <g
     id="unit-{kind.name}"
     class="piece"
     class.fixed={game.is_fixed(kind)}
     class.lifted={hand.dragged?.unit.kind == kind}
     data-kind={kind.name}
-    role="img"
+    role="button"
+    tabindex="0"
     aria-label="{capitalized(kind.label)}, {@place}"
+    on.focus={game.select(kind)}
+    on.keydown.enter.prevent={activate()}
+    on.keydown.space.prevent={activate()}
   >
     <At
       point={@fitted.map(centre_of) else hand.place_on_tray(kind)}

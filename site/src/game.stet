@@ -1,12 +1,27 @@
 // The dinner that's being planned, and the changes that the player can make to its kitchen.
+import extra/undo
 import ./menu { Dish }
+import ./rules/grid { Direction }
 import ./rules/kitchen { Kitchen }
+import ./rules/placing { first_place, next_place }
 import ./rules/unit { Kind, Unit }
 
 pub var dish = Dish.toast
 pub live puzzle = @dish.puzzle()
 pub var kitchen = @puzzle.kitchen_with([])
 pub var selected: Kind? = none
+pub var history = undo.History<Kitchen>.new()
+
+// It's none while the selected unit is on the tray.
+pub live selected_unit: Unit? = if @selected is some(kind) {
+  @kitchen.units.get(kind)
+} else {
+  none
+}
+
+pub live can_move = @selected_unit is some(unit) and not is_fixed(unit.kind)
+pub live can_flip = @selected_unit is some(unit) and unit.kind.can_flip()
+pub live is_untouched = @kitchen == @puzzle.kitchen_with([])
 
 // Why the latest move was refused, if it was.
 pub var refusal: Text? = none
@@ -14,6 +29,7 @@ pub var refusal: Text? = none
 pub fn open(chosen: Dish) {
   @dish = chosen
   @kitchen = @puzzle.kitchen_with([])
+  @history.clear()
   select(none)
 }
 
@@ -50,7 +66,42 @@ pub fn refuse_to_move(kind: Kind) {
   }
 }
 
-fn change_to(changed: Kitchen) {
-  @refusal = none
-  @kitchen = changed
+pub fn fit_anywhere(kind: Kind) {
+  if first_place(@kitchen, kind) is some(unit) {
+    put(unit)
+  } else {
+    @refusal = "There's no room for the {kind.label}."
+  }
 }
+
+pub fn turn() {
+  if @selected_unit is some(unit) { put(@kitchen.turned(unit)) }
+}
+
+pub fn flip() {
+  if @selected_unit is some(unit) and @can_flip { put(unit.flipped()) }
+}
+
+pub fn nudge(direction: Direction) {
+  unit = @selected_unit else return
+  if next_place(@kitchen, unit, direction) is some(moved) { put(moved) }
+}
+
+pub fn start_over() { change_to(@puzzle.kitchen_with([])) }
+
+pub fn step_back() {
+  if @history.undo(edit @kitchen) { note_change() }
+}
+
+pub fn step_forward() {
+  if @history.redo(edit @kitchen) { note_change() }
+}
+
+fn change_to(take changed: Kitchen) {
+  @refusal = none
+  if changed == @kitchen { return }
+  @history.record(replace(edit @kitchen, changed))
+  note_change()
+}
+
+fn note_change() { @refusal = none }

@@ -17,6 +17,7 @@ pub data Grab {
   start: Point,
   at: Point,
   offset: Point,
+  was_selected: Bool,
   is_drag: Bool = false,
 }
 
@@ -64,7 +65,16 @@ pub fn press(event: PointerEvent) {
   if event.button != 0 or @grab is not none { return }
   point = point_of(event, game.kitchen.room)
   (unit, centre) = unit_at(point) else return press_floor(point)
-  @grab = Grab { unit, pointer: event.id, start: point, at: point, offset: centre - point }
+  was_selected = game.selected == unit.kind
+  @grab = Grab {
+    unit,
+    pointer: event.id,
+    start: point,
+    at: point,
+    offset: centre - point,
+    was_selected,
+  }
+
   game.select(unit.kind)
 }
 
@@ -95,8 +105,13 @@ pub fn follow(event: PointerEvent) {
 pub fn release(event: PointerEvent) {
   held = @grab else return
   if held.pointer != event.id { return }
-  if held.is_drag { drop(held) }
+  if held.is_drag { drop(held) } else if held.was_selected { tap_again() }
   let_go()
+}
+
+// A second tap turns a unit, or flips one that's fixed.
+pub fn tap_again() {
+  if game.can_move { game.turn() } else { game.flip() }
 }
 
 fn drop(held: Grab) {
@@ -109,3 +124,10 @@ fn drop(held: Grab) {
 
 // Leaves the unit where it was.
 pub fn let_go() { @grab = none }
+
+// A key or another finger can change the kitchen in the middle of a drag, which then ends.
+task let_go_after_changes {
+  restart on game.kitchen
+
+  let_go()
+}

@@ -1,7 +1,8 @@
 // Chooses a sensible way for a unit to stand, so that the player has less to correct.
-import ./grid { clockwise, opposite }
+import ./grid { Direction, clockwise, opposite }
+import ./kitchen { Kitchen }
 import ./room { Room }
-import ./unit { Unit }
+import ./unit { Kind, Unit }
 
 // A unit is no use facing a wall, so this turns it away if it can do that on the same cells.
 pub fn facing_the_room(room: Room, unit: Unit) -> Unit {
@@ -12,4 +13,26 @@ pub fn facing_the_room(room: Room, unit: Unit) -> Unit {
   }
 
   unit
+}
+
+// The unit in the next place that it fits in this direction, hopping over whatever is between.
+pub fn next_place(kitchen: Kitchen, unit: Unit, direction: Direction) -> Unit? {
+  for distance in 1..max(kitchen.room.width, kitchen.room.height) {
+    moved = Unit { ..unit, corner: unit.corner.moved(direction, distance) }
+    if kitchen.has_room_for(moved) { return moved }
+  }
+
+  none
+}
+
+// The first place where a new unit fits, in reading order.
+pub fn first_place(kitchen: Kitchen, kind: Kind) -> Unit? {
+  for corner in kitchen.room.floor {
+    for facing in [Direction.south, Direction.east] {
+      unit = Unit { kind, corner, facing }
+      if kitchen.has_room_for(unit) { return facing_the_room(kitchen.room, unit) }
+    }
+  }
+
+  none
 }

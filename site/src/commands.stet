@@ -1,0 +1,42 @@
+// The keyboard's shortcuts.
+import widgets/shortcuts
+import ./game
+import ./hand
+import ./rules/grid { Direction }
+
+pub type Action = move(Direction) | turn | flip | send_back | let_go | undo | redo
+
+pub const all_commands: List<shortcuts.Command<Action>> = [
+  shortcuts.Command { id: :move(:north), label: "Move up", keys: "up" },
+  shortcuts.Command { id: :move(:south), label: "Move down", keys: "down" },
+  shortcuts.Command { id: :move(:west), label: "Move left", keys: "left" },
+  shortcuts.Command { id: :move(:east), label: "Move right", keys: "right" },
+  shortcuts.Command { id: :turn, label: "Turn", keys: "r" },
+  shortcuts.Command { id: :flip, label: "Flip the hinge", keys: "f" },
+  shortcuts.Command { id: :send_back, label: "Send back", keys: "backspace" },
+  shortcuts.Command { id: :let_go, label: "Let go", keys: "escape" },
+  shortcuts.Command { id: :undo, label: "Undo", keys: "mod+z" },
+  shortcuts.Command { id: :redo, label: "Redo", keys: "mod+shift+z" },
+]
+
+var listener = shortcuts.Listener()
+
+// With no unit picked, the arrow keys are left to scroll the page.
+live current_commands =
+  all_commands.filter(command => command.id is not :move(_) or game.selected_unit is not none)
+
+pub fn hear(event: KeyEvent) {
+  chosen = @listener.press(event, @current_commands) else return
+  match chosen {
+    :move(direction) => game.nudge(direction)
+    :turn => game.turn()
+    :flip => game.flip()
+    :send_back => if game.selected is some(kind) { game.send_back(kind) }
+    :let_go => {
+      hand.let_go()
+      game.select(none)
+    }
+    :undo => game.step_back()
+    :redo => game.step_forward()
+  }
+}

@@ -1,0 +1,72 @@
+// The buttons below the kitchen, and a line about the unit that's picked.
+import icons { Drawing, Icon }
+import ./game
+
+live advice = game.refusal else advice_for_selection()
+
+fn advice_for_selection() -> Text {
+  kind = game.selected else return "Drag a unit to move it, or pick it to turn and flip it."
+  if game.selected_unit is none { return "Drag the {kind.label} in, or choose a tile for it." }
+  if game.can_move { return "Tap the {kind.label} again to turn it." }
+  if kind == :cat { return "Shh. The cat is asleep." }
+  if game.can_flip {
+    "The {kind.label} is fixed, but you can flip it."
+  } else {
+    "The {kind.label} is fixed in place."
+  }
+}
+
+pub view Toolbar() {
+  <div class="toolbar">
+    <p class="advice" class.refused={game.refusal is not none} aria-live="polite">{@advice}</p>
+    <div role="group" aria-label="The unit that's picked">
+      <button
+        disabled={not game.can_move}
+        data-tip="Turn clockwise"
+        data-tip-keys="R"
+        on.click={game.turn()}
+      >
+        <Icon name={icons.rotate_cw}/>"Turn"
+      </button>
+      <button
+        disabled={not game.can_flip}
+        data-tip="Swap left and right"
+        data-tip-keys="F"
+        on.click={game.flip()}
+      >
+        <Icon name={icons.flip_horizontal_2}/>
+        if game.selected == :sink { "Flip basin" } else { "Flip hinge" }
+      </button>
+      <Tool
+        label="Send back"
+        icon={icons.package}
+        disabled={not game.can_move}
+        on.click={if game.selected is some(kind) { game.send_back(kind) }}
+      />
+    </div>
+    <div role="group" aria-label="The whole kitchen">
+      <Tool
+        label="Undo"
+        icon={icons.undo_2}
+        disabled={not game.history.can_undo()}
+        on.click={game.step_back()}
+      />
+      <Tool
+        label="Redo"
+        icon={icons.redo_2}
+        disabled={not game.history.can_redo()}
+        on.click={game.step_forward()}
+      />
+      <Tool
+        label="Start over"
+        icon={icons.eraser}
+        disabled={game.is_untouched}
+        on.click={game.start_over()}
+      />
+    </div>
+  </div>
+}
+
+pub view Tool(label: Str, icon: Drawing, ...button) {
+  <button class="icon ghost" aria-label={label} data-tip={label} ...><Icon name={icon}/></button>
+}

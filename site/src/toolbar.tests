@@ -1,0 +1,64 @@
+import test_tabs { css, open_tab }
+import ./helpers { click_cell, drag_to, pick_up, piece, place_of, point_at_cell }
+
+with test_tabs
+
+test "the picked unit is turned, flipped and sent back" {
+  tab = open_tab("/")
+  expect tab.is_disabled("Turn") and tab.is_disabled("Flip hinge")
+  drag_to(tab, :cupboard, 4, 1)
+  tab.click("Turn")
+  tab.click("Flip hinge")
+  expect place_of(tab, :cupboard) == "row 1, column 4, facing west, hinge on the right"
+  click_cell(tab, 4, 1)
+  expect place_of(tab, :cupboard) == "row 1, column 4, facing north, hinge on the right"
+  tab.click("Send back")
+  expect place_of(tab, :cupboard) == "in the delivery"
+}
+
+test "a fixed unit can only be flipped, and says so" {
+  tab = open_tab("/")
+  click_cell(tab, 1, 1)
+  expect tab.is_visible("The fridge is fixed, but you can flip it.")
+  expect tab.is_disabled("Turn") and tab.is_disabled("Send back")
+  for key in ["r", "down", "backspace"] { tab.press(key) }
+  expect tab.is_visible("The fridge is fixed in place.")
+  click_cell(tab, 1, 1)
+  expect place_of(tab, :fridge) == "row 1, column 1, facing south, hinge on the right"
+}
+
+test "each change can be undone, even starting over, and a refused one isn't a change" {
+  tab = open_tab("/")
+  drag_to(tab, :cupboard, 4, 1)
+  drag_to(tab, :cupboard, 3, 1)
+  expect tab.is_visible("There's no room for the cupboard there.")
+  tab.click("Start over")
+  expect place_of(tab, :cupboard) == "in the delivery" and tab.is_disabled("Start over")
+  tab.click("Undo")
+  expect place_of(tab, :cupboard).starts_with("row 1, column 4")
+  tab.press("ctrl+z")
+  expect place_of(tab, :cupboard) == "in the delivery" and tab.is_disabled("Undo")
+  tab.click("Redo")
+  expect place_of(tab, :cupboard).starts_with("row 1, column 4")
+}
+
+test "the keyboard can fit, move, turn and flip a unit" {
+  tab = open_tab("/")
+  tab.press_in(piece(:cupboard), "enter")
+  expect place_of(tab, :cupboard).starts_with("row 1, column 2")
+  for key in ["right", "down", "r", "f"] { tab.press(key) }
+  expect place_of(tab, :cupboard) == "row 2, column 4, facing west, hinge on the right"
+  expect tab.is_focused(piece(:cupboard))
+}
+
+test "Escape or Undo in the middle of a drag ends it" {
+  tab = open_tab("/")
+  drag_to(tab, :cupboard, 4, 1)
+  pick_up(tab, :cupboard)
+  point_at_cell(tab, 2, 2)
+  expect tab.count(css(".carried")) == 1
+  tab.press(each("escape", "ctrl+z"))
+  expect tab.count(css(".carried")) == 0
+  tab.pointer_up()
+  expect not place_of(tab, :cupboard).starts_with("row 2")
+}
