@@ -31,6 +31,11 @@ pub table degrees_for(facing: Direction) -> F64 {
   :east  => 270.0
 }
 
+// The way that someone in the doorway faces to look into the room.
+pub fn degrees_inward(room: Room) -> F64 {
+  if room.doorway.x == 0 { 270.0 } else if room.doorway.x == room.width - 1 { 90.0 } else { 180.0 }
+}
+
 pub fn tray_top(room: Room) -> F64 { F64(room.height) * tile }
 
 pub fn picture_size(room: Room) -> Point {

@@ -1,6 +1,6 @@
 // The empty room and the tray, seen from above.
 import ../rules/room { Room }
-import ./layout { middle_of, picture_size, tile, tray_height, tray_top }
+import ./layout { degrees_inward, middle_of, picture_size, tile, tray_height, tray_top }
 
 // The outer walls fill whole cells in the rules, but only this much of them is drawn.
 const wall_thickness = 16.0
@@ -29,11 +29,6 @@ pub view RoomPlan(room: Room) {
     }
     <Doorway room={room}/>
   </g>
-}
-
-// The way that someone in the doorway faces to look into the room.
-pub fn degrees_inward(room: Room) -> F64 {
-  if room.doorway.x == 0 { 270.0 } else if room.doorway.x == room.width - 1 { 90.0 } else { 180.0 }
 }
 
 view Doorway(room: Room) {
