@@ -69,6 +69,36 @@
 .tail { stroke: #f7c58b; stroke-width: 6 }
 .whiskers { stroke: #4a2a0c; stroke-width: 1.1 }
 
+/* The cook */
+#cook, #impact { pointer-events: none }
+.skin, .jacket, .hat, .fetched circle, .speech path { stroke: var(--ink); stroke-width: 1.1; stroke-linejoin: round }
+.shoe { fill: var(--ink) }
+.skin { fill: #e3a77c }
+.jacket { fill: #d6452b }
+.hat, .speech path { fill: #fff }
+.pleats { stroke: #c3c6c2; stroke-linecap: round }
+.moustache { fill: none; stroke: #3d2415; stroke-width: 2.2; stroke-linecap: round }
+.fetched { color: var(--ink); font-size: 13px }
+.fetched > circle { fill: var(--paint) }
+.speech { animation: pop 0.25s ease-out }
+.speech text { fill: var(--ink); font-size: 9.5px; font-weight: 700 }
+.steam circle { fill: #fff; transform-box: fill-box; transform-origin: center; animation: puff 0.45s infinite ease-out }
+.steam circle + circle { animation-delay: -0.15s }
+.steam circle:last-child { animation-delay: -0.3s }
+[data-activity=walking] .shoe, [data-activity=cooking] .hand, [data-activity=cheering] .hand { animation: paddle 0.13s infinite alternate }
+#cook .right { animation-direction: alternate-reverse }
+[data-activity=cheering] .hand { animation-duration: 0.22s; animation-iteration-count: 10 }
+
+/* A bump */
+#impact path { fill: #ffd93d; stroke: #c92a12; stroke-width: 1.8; stroke-linejoin: round; animation: pop 0.3s ease-out }
+#board:has(#impact) { animation: shake 0.3s }
+.blamed :is(.body, .door, .cushion) { stroke: #d42410; stroke-width: 2.6 }
+
+@keyframes paddle { from { translate: 0 -4px } to { translate: 0 7px } }
+@keyframes puff { from { scale: 0.3; opacity: 1 } to { scale: 1.6; opacity: 0 } }
+@keyframes pop { from { scale: 0.2 } 60% { scale: 1.35 } }
+@keyframes shake { 20%, 60% { translate: -4px 1px } 40%, 80% { translate: 4px -1px } }
+
 @media (prefers-reduced-motion: reduce) {
-  #board * { transition: none; animation: none }
+  #board, #board * { transition: none !important; animation: none !important }
 }

@@ -71,6 +71,9 @@ aside { display: flex; flex-direction: column; justify-content: safe center; gap
   border-radius: 50%;
   font-weight: 700;
 }
+.step[data-progress=doing] .step-number { border-color: var(--primary); background: var(--primary); color: var(--primary-foreground) }
+.step[data-progress=done] .step-number { border-color: var(--good); color: var(--good) }
+.step[data-progress=blocked] .step-number { border-color: var(--bad); color: var(--bad) }
 .needs { color: var(--muted-foreground); font-size: 0.85rem; line-height: 1.85 }
 .unit-chip {
   padding: 0.12rem 0.5rem 0.16rem 0.35rem;
@@ -82,10 +85,27 @@ aside { display: flex; flex-direction: column; justify-content: safe center; gap
 }
 .unit-chip svg { display: inline; width: 1em; height: 1em; margin-right: 0.2em; vertical-align: -0.12em }
 
+/* The Cook button and its report */
+.verdict-buttons { display: flex; gap: 0.5rem }
+.verdict-buttons button { flex: 1; min-height: 3rem; font-size: 1.1rem; font-weight: 600 }
+.report {
+  margin-bottom: 0.6rem;
+  padding: 0.65rem 1rem;
+  border: 1px solid var(--tone);
+  border-radius: var(--radius);
+  background: color-mix(in oklab, var(--tone) 9%, var(--sheet));
+}
+.report strong { color: var(--tone) }
+.report p { margin: 0.15rem 0 0 }
+.report.blocked { --tone: var(--bad) }
+.report.served { --tone: var(--good) }
+
 @media (max-width: 52rem) {
   .page { height: auto; max-height: none; padding: 0.6rem 0.75rem }
   .masthead h1 { font-size: 1.2rem }
   main { grid-template-columns: minmax(0, 1fr); gap: 0.6rem }
   #board { height: auto; max-height: 62dvh }
   .recipe h2 { font-size: 1.35rem }
+  aside { display: contents }
+  .verdict { position: sticky; bottom: 0.5rem }
 }

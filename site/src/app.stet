@@ -4,6 +4,7 @@ import ./board { Board }
 import ./commands
 import ./recipe { Recipe }
 import ./toolbar { Toolbar }
+import ./verdict { Verdict }
 
 view Page() {
   <div class="page" on.keydown={commands.hear(event)}>
@@ -12,7 +13,7 @@ view Page() {
     </header>
     <main>
       <div class="workshop"><Board/><Toolbar/></div>
-      <aside><Recipe/></aside>
+      <aside><Recipe/><Verdict/></aside>
     </main>
     <tooltips.Tooltips/>
   </div>

@@ -1,10 +1,12 @@
 // The picture of the kitchen.
 import ./game
 import ./hand
+import ./picture/cook_art { Cook, Impact }
 import ./picture/layout { centre_of, length_of, picture_size, tray_scale }
 import ./picture/room_art { RoomPlan, Tray }
 import ./picture/unit_art { Arc, At, Oriented, UnitArt }
 import ./rules/unit { Kind, Unit }
+import ./service
 import ./words { capitalized, describe }
 
 // A unit that's being dragged is shown where it would land.
@@ -37,6 +39,8 @@ pub view Board() {
     />
     for unit in @kinds.filter_map(kind => shown(kind)) key unit.kind { <Sweep unit={unit}/> }
     for kind in @kinds { <Piece kind={kind}/> }
+    <Cook frame={service.frame}/>
+    if service.frame.impact is some(point) { <Impact point={point}/> }
     if hand.dragged is some(held) { <Carried held={held}/> }
   </svg>
 }
@@ -61,6 +65,7 @@ view Piece(kind: Kind) {
   <g
     id="unit-{kind.name}"
     class="piece"
+    class.blamed={service.is_blamed(kind)}
     class.fixed={game.is_fixed(kind)}
     class.lifted={hand.dragged?.unit.kind == kind}
     data-kind={kind.name}
@@ -75,7 +80,7 @@ view Piece(kind: Kind) {
       point={@fitted.map(centre_of) else hand.place_on_tray(kind)}
       scale={if @fitted is none { tray_scale } else { 1.0 }}
     >
-      <UnitArt unit={@unit}/>
+      <UnitArt unit={@unit} openness={service.frame.openness(kind)}/>
       if game.selected == kind {
         length = length_of(kind)
         <Oriented unit={@unit}>

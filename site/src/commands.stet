@@ -3,8 +3,9 @@ import widgets/shortcuts
 import ./game
 import ./hand
 import ./rules/grid { Direction }
+import ./service
 
-pub type Action = move(Direction) | turn | flip | send_back | let_go | undo | redo
+pub type Action = move(Direction) | turn | flip | send_back | let_go | undo | redo | cook
 
 pub const all_commands: List<shortcuts.Command<Action>> = [
   shortcuts.Command { id: :move(:north), label: "Move up", keys: "up" },
@@ -17,6 +18,7 @@ pub const all_commands: List<shortcuts.Command<Action>> = [
   shortcuts.Command { id: :let_go, label: "Let go", keys: "escape" },
   shortcuts.Command { id: :undo, label: "Undo", keys: "mod+z" },
   shortcuts.Command { id: :redo, label: "Redo", keys: "mod+shift+z" },
+  shortcuts.Command { id: :cook, label: "Cook", keys: "c" },
 ]
 
 var listener = shortcuts.Listener()
@@ -38,5 +40,6 @@ pub fn hear(event: KeyEvent) {
     }
     :undo => game.step_back()
     :redo => game.step_forward()
+    :cook => service.serve()
   }
 }

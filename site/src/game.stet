@@ -5,6 +5,7 @@ import ./rules/grid { Direction }
 import ./rules/kitchen { Kitchen }
 import ./rules/placing { first_place, next_place }
 import ./rules/unit { Kind, Unit }
+import ./service
 
 pub var dish = Dish.toast
 pub live puzzle = @dish.puzzle()
@@ -31,6 +32,7 @@ pub fn open(chosen: Dish) {
   @kitchen = @puzzle.kitchen_with([])
   @history.clear()
   select(none)
+  service.clear_up()
 }
 
 pub fn select(kind: Kind?) {
@@ -104,4 +106,7 @@ fn change_to(take changed: Kitchen) {
   note_change()
 }
 
-fn note_change() { @refusal = none }
+fn note_change() {
+  @refusal = none
+  service.clear_up()
+}

@@ -6,6 +6,7 @@ import ./picture/layout {
 import ./rules/grid { Cell }
 import ./rules/placing { facing_the_room }
 import ./rules/unit { Kind, Unit }
+import ./service
 
 // A press that moves less than this many centimetres is a tap.
 const tap_distance = 7.0
@@ -98,6 +99,7 @@ pub fn follow(event: PointerEvent) {
     game.refuse_to_move(held.unit.kind)
     let_go()
   } else {
+    if is_drag { service.clear_up() }
     @grab = Grab { ..held, at, is_drag }
   }
 }

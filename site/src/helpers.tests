@@ -1,5 +1,5 @@
 // What the page tests have in common.
-import test_tabs { BrowserTab, css }
+import test_tabs { BrowserTab, css, wait }
 import ./rules/unit { Kind }
 
 pub const board = "#board"
@@ -30,4 +30,19 @@ pub fn drag_to(tab: BrowserTab, kind: Kind, x: Int, y: Int) {
   pick_up(tab, kind)
   point_at_cell(tab, x, y)
   tab.pointer_up()
+}
+
+// Cooks dinner without watching it, and returns the report.
+pub fn cook_quickly(tab: BrowserTab) -> Text {
+  tab.press("c")
+  tab.click("Skip to the end")
+  wait(100ms)
+  tab.texts(css(".report > *")).join(" / ")
+}
+
+// Serves the first dinner in the chef's 12 paces.
+pub fn fit_first_kitchen(tab: BrowserTab) {
+  tab.press_in(piece(:cupboard), "enter")
+  for key in ["right", "f"] { tab.press(key) }
+  tab.press_in(piece(:fridge), "f")
 }

@@ -5,6 +5,7 @@ import ./menu { Dish, tip_for }
 import ./picture/unit_art { icon_for }
 import ./rules/scene { Step }
 import ./rules/unit { Kind }
+import ./service
 
 pub view Recipe() {
   <section class="recipe" aria-label="Recipe">
@@ -19,9 +20,28 @@ pub view Recipe() {
   </section>
 }
 
+type Progress = to_do | doing | done | blocked
+
+fn progress_of(index: Int) -> Progress {
+  current = service.current_step else return :to_do
+  if index != current {
+    return if index < current { :done } else { :to_do }
+  }
+
+  if service.outcome is none { :doing } else { :blocked }
+}
+
 view StepRow(index: Int, step: Step) {
-  <li class="step">
-    <span class="step-number">{index + 1}</span>
+  live progress = progress_of(index)
+
+  <li class="step" data-progress={@progress.name}>
+    <span class="step-number">
+      match @progress {
+        :done => <Icon name={icons.check} role="img" aria-label="Done"/>
+        :blocked => <Icon name={icons.x} role="img" aria-label="Blocked"/>
+        else => "{index + 1}"
+      }
+    </span>
     <strong>{step.words}</strong>
     <span class="needs">
       "Stand at " <Chip kind={step.station}/> " and open "

@@ -19,7 +19,8 @@ pub fn first_contact(kitchen: Kitchen, bumps: [Bump]) -> Contact {
 fn contact_of(kitchen: Kitchen, bump: Bump) -> Contact? {
   kinds: List<Kind> = if bump.against is :door(other) { [bump.door, other] } else { [bump.door] }
   doors = kinds.filter_map(kind => door_of(kitchen, kind))
-  spots = spots_near(kitchen, doors[0], bump.against).filter(spot => doors.all(door => door.covers(spot)))
+  spots =
+    spots_near(kitchen, doors[0], bump.against).filter(spot => doors.all(door => door.covers(spot)))
   spot = try spots.min_by(it => time_to(doors, it))
   Contact {
     point: middle_of_spot(spot),
@@ -34,10 +35,14 @@ fn time_to(doors: [Swing], spot: Spot) -> F64 {
 
 // The spots in a door's swept cells where the thing might be. The cook is drawn round.
 fn spots_near(kitchen: Kitchen, door: Swing, thing: Thing) -> List<Spot> {
-  spots = door
-    .swept_cells()
+  spots = door.swept_cells()
     .filter(cell => thing is :door(_) or thing.is_on(kitchen, cell))
-    .flat_map(cell => List.filled_by(cell_size * cell_size, i => spot_in(cell, i % cell_size, i / cell_size)))
+    .flat_map(
+      cell => List.filled_by(
+        cell_size * cell_size,
+        i => spot_in(cell, i % cell_size, i / cell_size),
+      )
+    )
   :cook(place) = thing else return spots
   spots.filter(spot => (middle_of_spot(spot) - middle_of(place)).length() < cook_radius)
 }

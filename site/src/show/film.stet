@@ -56,6 +56,9 @@ fn blend(from: Frame, to: Frame, part: F64) -> Frame {
     ..to,
     cook: from.cook + (to.cook - from.cook) * part,
     heading: from.heading + turn * min(part * 2.0, 1.0),
-    doors: Map.of(Kind.all, kind => (kind, from.openness(kind) * (1.0 - part) + to.openness(kind) * part)),
+    doors: Map.of(
+      Kind.all,
+      kind => (kind, from.openness(kind) * (1.0 - part) + to.openness(kind) * part),
+    ),
   }
 }

@@ -1,0 +1,38 @@
+// Cooking dinner in the kitchen as it stands.
+import ./game
+import ./rules/dinner { Dinner, cook }
+import ./rules/obstacles { Thing }
+import ./rules/unit { Kind }
+import ./show/director { film_of, opening_frame }
+import ./show/projector
+
+// This is set once the dinner has been acted out, so as not to give away the ending.
+pub var outcome: Dinner? = none
+
+pub live frame = projector.frame else opening_frame(game.kitchen.room)
+
+// The step that's being acted out, or that went wrong.
+pub live current_step: Int? = projector.frame?.step
+
+pub action serve() {
+  skip if running
+
+  game.select(none)
+  @outcome = none
+  result = cook(game.kitchen, game.puzzle.steps)
+  await projector.play(film_of(game.kitchen, game.puzzle.steps, result))
+  @outcome = result
+}
+
+// A dinner says nothing about a kitchen that has changed since, so a change calls this.
+pub fn clear_up() {
+  serve.stop()
+  projector.clear()
+  @outcome = none
+}
+
+pub fn is_blamed(kind: Kind) -> Bool {
+  trouble = @outcome?.failure?.trouble else return false
+  if trouble is :bumped(bumps) and bumps.any(bump => bump.door == kind) { return true }
+  trouble.things().any(thing => thing == Thing.unit(kind) or thing == Thing.door(kind))
+}

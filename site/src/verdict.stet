@@ -1,0 +1,65 @@
+// The Cook button, and what came of pressing it.
+import icons { Icon }
+import ./game
+import ./rules/dinner { Failure }
+import ./service
+import ./show/projector
+import ./words { explain }
+
+pub view Verdict() {
+  live is_served = service.outcome is some(result) and result.failure is none
+
+  <div class="verdict">
+    <div role="status">
+      if service.outcome is some(result) {
+        if result.failure is some(failure) {
+          <Blocked failure={failure}/>
+        } else {
+          <Served paces={result.paces()}/>
+        }
+      }
+    </div>
+    <div class="verdict-buttons">
+      <button
+        class.primary={not @is_served}
+        on.click={if service.serve.running { projector.skip() } else { service.serve() }}
+      >
+        if service.serve.running {
+          <Icon name={icons.fast_forward}/>"Skip to the end"
+        } else {
+          <Icon name={icons.chef_hat}/>
+          if service.outcome is none { "Cook" } else { "Cook again" }
+        }
+      </button>
+      if @is_served and game.dish.next() is some(next) {
+        <button class="primary" on.click={game.open(next)}>
+          "Next dinner"<Icon name={icons.arrow_right}/>
+        </button>
+      }
+    </div>
+  </div>
+}
+
+view Blocked(failure: Failure) {
+  step = game.puzzle.steps.get(failure.step) else return
+
+  <div class="report blocked">
+    <strong>"Stopped at step {failure.step + 1}: {step.words}"</strong>
+    <p>{explain(step, failure.trouble).join(" ")}</p>
+  </div>
+}
+
+view Served(paces: Int) {
+  live par = game.puzzle.chefs_paces()
+
+  <div class="report served">
+    <strong>"Dinner is served, in {paces} paces!"</strong>
+    <p>
+      if paces <= @par {
+        "That's as brisk as the chef's own kitchen, and earns a star."
+      } else {
+        "The chef's kitchen takes {@par}. Match that for a star."
+      }
+    </p>
+  </div>
+}
