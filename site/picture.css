@@ -30,6 +30,14 @@
 .glides { transition: transform 0.16s ease-out }
 .mirrored { transform: scaleX(-1) }
 .arc { fill: var(--paint); fill-opacity: 0.36; stroke: var(--shade); stroke-dasharray: 3 2.5; stroke-linejoin: round }
+.footprints { fill: #6d6250 }
+.footprints > circle { fill: var(--paint); fill-opacity: 0.3; stroke: #6d6250; stroke-dasharray: 0.1 3.5; stroke-linecap: round; stroke-width: 1.3 }
+.footprints ellipse { opacity: 0.55 }
+.sweep { transition: opacity 0.2s }
+.sweep[data-emphasis=dimmed] { opacity: 0.14 }
+.sweep[data-emphasis=lit] .arc { fill-opacity: 0.6; stroke-dasharray: none }
+.padlock circle { fill: var(--ink) }
+.padlock path { fill: none; stroke: #fffdf7; stroke-linejoin: round; stroke-width: 1.1 }
 .body, .door, .inside { stroke: var(--ink); stroke-width: 1.3 }
 .body { fill: var(--paint) }
 [data-kind=hob] .body { fill: #454c4d }

@@ -60,7 +60,18 @@ aside { display: flex; flex-direction: column; justify-content: safe center; gap
 .recipe ol { margin: 0; padding: 0; list-style: none }
 .recipe li { margin: 0; border-top: 1px dashed var(--rule) }
 
-.step { display: grid; grid-template-columns: auto 1fr; gap: 0.15rem 0.7rem; padding: 0.55rem 0 }
+.step {
+  display: grid;
+  grid-template-columns: auto 1fr;
+  gap: 0.15rem 0.7rem;
+  width: calc(100% + 1rem);
+  margin: 0.15rem -0.5rem;
+  padding: 0.4rem 0.5rem;
+  border-radius: 8px;
+  text-align: start;
+}
+.step:hover, .step[aria-pressed=true] { background: color-mix(in oklab, var(--rule) 35%, transparent) }
+.step[aria-pressed=true] { box-shadow: inset 0 0 0 2px var(--rule) }
 .step-number {
   display: grid;
   grid-row: span 2;

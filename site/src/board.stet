@@ -4,9 +4,10 @@ import ./hand
 import ./picture/cook_art { Cook, Impact }
 import ./picture/layout { centre_of, length_of, picture_size, tray_scale }
 import ./picture/room_art { RoomPlan, Tray }
-import ./picture/unit_art { Arc, At, Oriented, UnitArt }
+import ./picture/unit_art { Arc, At, Footprints, Oriented, Padlock, UnitArt }
 import ./rules/unit { Kind, Unit }
 import ./service
+import ./spotlight
 import ./words { capitalized, describe }
 
 // A unit that's being dragged is shown where it would land.
@@ -45,9 +46,17 @@ pub view Board() {
   </svg>
 }
 
+// The floor that a unit needs, for its door or for the cook.
 view Sweep(unit: Unit) {
-  <g class="sweep" data-kind={unit.kind.name}>
-    <At point={centre_of(unit)}><Oriented unit={unit}><Arc kind={unit.kind}/></Oriented></At>
+  <g class="sweep" data-kind={unit.kind.name} data-emphasis={spotlight.emphasis_of(unit.kind).name}>
+    <At point={centre_of(unit)}>
+      <Oriented unit={unit}>
+        <Arc kind={unit.kind}/>
+        if game.puzzle.steps.any(step => step.station == unit.kind) {
+          <Footprints kind={unit.kind}/>
+        }
+      </Oriented>
+    </At>
   </g>
 }
 
@@ -81,6 +90,7 @@ view Piece(kind: Kind) {
       scale={if @fitted is none { tray_scale } else { 1.0 }}
     >
       <UnitArt unit={@unit} openness={service.frame.openness(kind)}/>
+      if game.is_fixed(kind) and kind is not :cat | :back_door { <Padlock unit={@unit}/> }
       if game.selected == kind {
         length = length_of(kind)
         <Oriented unit={@unit}>

@@ -6,6 +6,7 @@ import ./picture/unit_art { icon_for }
 import ./rules/scene { Step }
 import ./rules/unit { Kind }
 import ./service
+import ./spotlight
 
 pub view Recipe() {
   <section class="recipe" aria-label="Recipe">
@@ -34,19 +35,28 @@ fn progress_of(index: Int) -> Progress {
 view StepRow(index: Int, step: Step) {
   live progress = progress_of(index)
 
-  <li class="step" data-progress={@progress.name}>
-    <span class="step-number">
-      match @progress {
-        :done => <Icon name={icons.check} role="img" aria-label="Done"/>
-        :blocked => <Icon name={icons.x} role="img" aria-label="Blocked"/>
-        else => "{index + 1}"
-      }
-    </span>
-    <strong>{step.words}</strong>
-    <span class="needs">
-      "Stand at " <Chip kind={step.station}/> " and open "
-      for kind in step.open { <Chip kind={kind}/> " " }
-    </span>
+  <li>
+    <button
+      class="step plain"
+      data-progress={@progress.name}
+      aria-pressed={spotlight.pinned == index}
+      on.click={spotlight.toggle_pin(index)}
+      on.pointerenter={if not event.touch { spotlight.hover(index) }}
+      on.pointerleave={spotlight.hover(none)}
+    >
+      <span class="step-number">
+        match @progress {
+          :done => <Icon name={icons.check} role="img" aria-label="Done"/>
+          :blocked => <Icon name={icons.x} role="img" aria-label="Blocked"/>
+          else => "{index + 1}"
+        }
+      </span>
+      <strong>{step.words}</strong>
+      <span class="needs">
+        "Stand at " <Chip kind={step.station}/> " and open "
+        for kind in step.open { <Chip kind={kind}/> " " }
+      </span>
+    </button>
   </li>
 }
 

@@ -4,7 +4,7 @@ import ./helpers { cook_quickly, drag_to, fit_first_kitchen, piece }
 with test_tabs
 
 fn progress(tab: BrowserTab) -> List<Text> {
-  [1, 2].map(n => tab.attribute(css(".step:nth-child({n})"), "data-progress") else "")
+  [1, 2].map(n => tab.attribute(css("li:nth-child({n}) .step"), "data-progress") else "")
 }
 
 test "each failure names the earliest blocked step, until dinner is served" {

@@ -3,7 +3,7 @@
 import icons { Drawing, Icon }
 import ../rules/swing { open_degrees }
 import ../rules/unit { Kind, Unit }
-import ./layout { Point, centre_of, degrees_for, length_of, tile }
+import ./layout { Point, centre_of, degrees_for, length_of, middle_of, tile }
 
 pub fn icon_for(kind: Kind) -> Drawing {
   match kind {
@@ -62,6 +62,29 @@ pub view Arc(kind: Kind) {
     />
     none => {}
   }
+}
+
+// Where the cook stands to work at a unit.
+pub view Footprints(kind: Kind) {
+  <g class="footprints" transform="translate({(tile - length_of(kind)) / 2.0} {tile})">
+    <circle r="22"/>
+    for side in [-1, 1] {
+      <g transform="translate({side * 7} 0) rotate({side * 9})">
+        <ellipse cy="-4" rx="4.4" ry="7.5"/>
+        <ellipse cy="8.5" rx="3.4" ry="3.2"/>
+      </g>
+    }
+  </g>
+}
+
+// Marks a unit that can't be moved.
+pub view Padlock(unit: Unit) {
+  live corner = middle_of(unit.corner) - centre_of(unit)
+
+  <g class="padlock" transform="translate({@corner.x - 20.0} {@corner.y - 20.0})">
+    <circle r="6.5"/>
+    <path d="M -3 -0.5 h 6 v 4 h -6 Z M -1.8 -0.5 v -1.5 a 1.8 1.8 0 0 1 3.6 0 v 1.5"/>
+  </g>
 }
 
 // `openness` runs from 0 to 1.

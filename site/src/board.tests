@@ -1,0 +1,53 @@
+import test_tabs { BrowserTab, css, open_blank_tab, open_tab, wait }
+import ./helpers { drag_to, fit_first_kitchen }
+
+with test_tabs
+
+// Where a shape is drawn, as its left, top, right and bottom in tenths of a cell. The first tile of
+// the first room is the cell (1, 1).
+fn extent(tab: BrowserTab, selector: Str) -> List<Int> {
+  wait(300ms)
+  first = tab.bounding_boxes(css(".tile"))[0]
+  next = tab.bounding_boxes(css(".tile"))[1]
+  side = next.x - first.x
+  box = tab.bounding_box(css(selector))
+  (left, top) = (box.x - first.x + side, box.y - first.y + side)
+  [left, top, left + box.width, top + box.height].map(
+    edge => (edge * 10.0 / side).round().to_int_clamped()
+  )
+}
+
+test "an arc is drawn where its door swings, and the footprints where the cook stands" {
+  tab = open_blank_tab()
+  tab.set_reduced_motion(true)
+  tab.visit("/")
+  expect extent(tab, "[data-kind=fridge] .arc") == [3, 20, 20, 30]
+  expect extent(tab, ".footprints") == [31, 21, 39, 29]
+  drag_to(tab, :cupboard, 4, 2)
+  tab.press("r")
+  expect extent(tab, "[data-kind=cupboard] .arc") == [30, 13, 40, 30]
+  tab.press("f")
+  expect extent(tab, "[data-kind=cupboard] .arc") == [30, 20, 40, 37]
+  tab.press("r")
+  expect extent(tab, "[data-kind=cupboard] .arc") == [33, 10, 50, 20]
+}
+
+fn emphasis(tab: BrowserTab) -> List<Text> {
+  ["worktop", "cupboard", "fridge"].map(
+    kind => tab.attribute(css(".sweep[data-kind={kind}]"), "data-emphasis") else ""
+  )
+}
+
+test "pointing at a step, or pinning it, shows just the floor that it needs" {
+  tab = open_tab("/")
+  fit_first_kitchen(tab)
+  expect emphasis(tab) == ["plain", "plain", "plain"]
+  tab.click(css("li:nth-child(2) .step"))
+  tab.hover(css("li:nth-child(1) .step"))
+  expect emphasis(tab) == ["lit", "lit", "dimmed"]
+  tab.hover(css("h1"))
+  expect emphasis(tab) == ["lit", "dimmed", "lit"]
+  tab.click(css("li:nth-child(2) .step"))
+  tab.hover(css("h1"))
+  expect emphasis(tab) == ["plain", "plain", "plain"]
+}
