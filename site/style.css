@@ -111,6 +111,53 @@ aside { display: flex; flex-direction: column; justify-content: safe center; gap
 .report.blocked { --tone: var(--bad) }
 .report.served { --tone: var(--good) }
 
+.report.served { display: grid; grid-template-columns: auto 1fr; align-items: center; column-gap: 0.9rem }
+.report .plate { grid-row: span 2; animation: serve 0.6s ease-out }
+@keyframes serve { from { scale: 0.2; rotate: -200deg } }
+
+.plate {
+  display: grid;
+  place-items: center;
+  width: 3.6rem;
+  height: 3.6rem;
+  border: 5px double #3d7a7c;
+  border-radius: 50%;
+  background: #fff;
+  color: #b8431f;
+  font-size: 1.6rem;
+}
+:is(.starred, [data-medal=starred]) .plate { border-color: #d9a016; background: #fff6d9 }
+[data-medal=unserved] .plate { border-color: var(--rule); background: none; color: var(--muted-foreground) }
+
+/* Dialogs */
+dialog { background: var(--sheet) }
+dialog > header { display: flex; align-items: center; justify-content: space-between }
+dialog h2 { margin: 0; font-family: var(--font-heading); font-size: 1.6rem }
+dialog.menu { width: 50rem; max-width: calc(100vw - 1.5rem) }
+.tally { color: var(--muted-foreground); font-variant-numeric: tabular-nums }
+.menu ol { display: grid; grid-template-columns: repeat(auto-fill, minmax(8.2rem, 1fr)); gap: 0.5rem; padding: 0; list-style: none }
+.menu li { margin: 0 }
+.choice {
+  display: grid;
+  justify-items: center;
+  gap: 0.25rem;
+  width: 100%;
+  height: 100%;
+  padding: 0.9rem 0.3rem;
+  border: 1px solid var(--rule);
+  border-radius: var(--radius);
+  font-size: 0.9rem;
+  text-align: center;
+}
+.choice:hover { background: var(--paper) }
+.choice[aria-current] { border-color: var(--primary); background: var(--paper) }
+.choice small { display: flex; align-items: center; gap: 0.25rem; color: var(--muted-foreground) }
+.choice small svg { color: #c48a06; fill: #f4c552 }
+
+@media (prefers-reduced-motion: reduce) {
+  .report .plate { animation: none }
+}
+
 @media (max-width: 52rem) {
   .page { height: auto; max-height: none; padding: 0.6rem 0.75rem }
   .masthead h1 { font-size: 1.2rem }

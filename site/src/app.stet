@@ -1,6 +1,7 @@
 // A puzzle about fitting a tiny kitchen so that its doors can open.
 import widgets/tooltips
 import ./board { Board }
+import ./chooser { MenuButton }
 import ./commands
 import ./recipe { Recipe }
 import ./toolbar { Toolbar }
@@ -10,6 +11,7 @@ view Page() {
   <div class="page" on.keydown={commands.hear(event)}>
     <header class="masthead">
       <h1>"Every Door " <em>"Must"</em> " Open"</h1>
+      <MenuButton/>
     </header>
     <main>
       <div class="workshop"><Board/><Toolbar/></div>

@@ -1,15 +1,16 @@
 // The dinner that's being planned, and the changes that the player can make to its kitchen.
 import extra/undo
 import ./menu { Dish }
+import ./progress
 import ./rules/grid { Direction }
 import ./rules/kitchen { Kitchen }
 import ./rules/placing { first_place, next_place }
 import ./rules/unit { Kind, Unit }
 import ./service
 
-pub var dish = Dish.toast
+pub var dish = progress.latest()
 pub live puzzle = @dish.puzzle()
-pub var kitchen = @puzzle.kitchen_with([])
+pub var kitchen = @puzzle.kitchen_with(progress.layout_of(@dish))
 pub var selected: Kind? = none
 pub var history = undo.History<Kitchen>.new()
 
@@ -29,7 +30,8 @@ pub var refusal: Text? = none
 
 pub fn open(chosen: Dish) {
   @dish = chosen
-  @kitchen = @puzzle.kitchen_with([])
+  @kitchen = @puzzle.kitchen_with(progress.layout_of(chosen))
+  progress.record_visit(chosen)
   @history.clear()
   select(none)
   service.clear_up()
@@ -108,5 +110,6 @@ fn change_to(take changed: Kitchen) {
 
 fn note_change() {
   @refusal = none
+  progress.record_layout(@dish, @kitchen.units.values())
   service.clear_up()
 }

@@ -37,7 +37,7 @@ pub fn cook_quickly(tab: BrowserTab) -> Text {
   tab.press("c")
   tab.click("Skip to the end")
   wait(100ms)
-  tab.texts(css(".report > *")).join(" / ")
+  tab.texts(css(".report > :is(strong, p)")).join(" / ")
 }
 
 // Serves the first dinner in the chef's 12 paces.
@@ -45,4 +45,9 @@ pub fn fit_first_kitchen(tab: BrowserTab) {
   tab.press_in(piece(:cupboard), "enter")
   for key in ["right", "f"] { tab.press(key) }
   tab.press_in(piece(:fridge), "f")
+}
+
+pub fn choose(tab: BrowserTab, number: Int) {
+  tab.click("Menu")
+  tab.click(css(".menu li:nth-child({number}) button"))
 }

@@ -1,4 +1,5 @@
 // The ten dinners, from the easiest to the hardest.
+import json { Json }
 import ./puzzles
 import ./rules/puzzle { Puzzle }
 
@@ -14,6 +15,8 @@ pub table Dish | title: Str {
   pizza        | "Pizza Night"
   feast        | "The Feast"
 }
+
+pub Dish is Json
 
 pub fn Dish.number(self) -> Int { Int(self) + 1 }
 

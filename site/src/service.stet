@@ -1,5 +1,6 @@
 // Cooking dinner in the kitchen as it stands.
 import ./game
+import ./progress
 import ./rules/dinner { Dinner, cook }
 import ./rules/obstacles { Thing }
 import ./rules/unit { Kind }
@@ -21,6 +22,7 @@ pub action serve() {
   @outcome = none
   result = cook(game.kitchen, game.puzzle.steps)
   await projector.play(film_of(game.kitchen, game.puzzle.steps, result))
+  if result.failure is none { progress.record_dinner(game.dish, result.paces()) }
   @outcome = result
 }
 

@@ -1,6 +1,7 @@
 // The Cook button, and what came of pressing it.
 import icons { Icon }
 import ./game
+import ./picture/dish_art { Plate }
 import ./rules/dinner { Failure }
 import ./service
 import ./show/projector
@@ -52,7 +53,8 @@ view Blocked(failure: Failure) {
 view Served(paces: Int) {
   live par = game.puzzle.chefs_paces()
 
-  <div class="report served">
+  <div class="report served" class.starred={paces <= @par}>
+    <Plate dish={game.dish}/>
     <strong>"Dinner is served, in {paces} paces!"</strong>
     <p>
       if paces <= @par {

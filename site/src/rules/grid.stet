@@ -1,12 +1,15 @@
 // The floor's square cells, and the four ways across them. x runs east, and y runs south.
+import json { Json }
 
 // The limit is far beyond any kitchen, and keeps the sums in centimetres from overflowing.
 pub type Coordinate = Int where -1000 <= it <= 1000
 
 pub data Cell { x: Coordinate, y: Coordinate }
+pub Cell is Json
 
 // The directions are listed clockwise.
 pub type Direction = north | east | south | west
+pub Direction is Json
 
 pub table clockwise(direction: Direction) -> Direction {
   :north => :east

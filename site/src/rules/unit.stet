@@ -1,4 +1,5 @@
 // The things that stand in a kitchen. Each is one cell deep, and one or two wide.
+import json { Json }
 import ./grid { Cell, Direction, clockwise, opposite }
 
 // A hinged door swings to one side, and a sliding one comes straight out.
@@ -22,13 +23,17 @@ pub table Kind | label: Str   | width: Width | door: Door? {
   cat          | "cat"        | 1            | none
 }
 
+pub Kind is Json
+
 pub fn Kind.can_flip(self) -> Bool { @door == :hinged or self == :sink }
 
 // Left and right are those of someone who stands in front of the unit and looks at it.
 pub type Side = left | right
+pub Side is Json
 
 // `corner` is the unit's northwest cell. A sink has no hinge, and has its basin on that side.
 pub data Unit { kind: Kind, corner: Cell, facing: Direction = :south, hinge: Side = :left }
+pub Unit is Json
 
 // The way that a wide unit runs from its corner.
 pub fn Unit.lengthwise(self) -> Direction {

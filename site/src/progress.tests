@@ -1,0 +1,81 @@
+import test_tabs { BrowserTab, css, open_blank_tab, open_tab, wait }
+import ./helpers { choose, cook_quickly, fit_first_kitchen, piece, place_of }
+import ./rules/helpers as layouts
+
+with test_tabs
+
+fn open_with(saved: Str) -> BrowserTab {
+  tab = open_blank_tab()
+  tab.store(:local, "every-door", saved)
+  tab.visit("/")
+  tab
+}
+
+test "each kitchen is kept as it was left, through a change of dinner and a reload" {
+  tab = open_tab("/")
+  fit_first_kitchen(tab)
+  choose(tab, 3)
+  tab.press_in(piece(:hob), "enter")
+  tab.reload()
+  expect tab.texts(css("h2")) == ["Pancakes"] and place_of(tab, :hob).starts_with("row 1, column 2")
+  choose(tab, 1)
+  expect place_of(tab, :cupboard) == "row 1, column 4, facing south, hinge on the right"
+  expect place_of(tab, :fridge).ends_with("hinge on the right")
+}
+
+test "the menu shows the fewest paces, and a star only for matching the chef" {
+  tab = open_with(`{"best_paces":[["toast",14],["souffle",9],["pancakes",8]]}`)
+  fit_first_kitchen(tab)
+  _ = cook_quickly(tab)
+  choose(tab, 4)
+  _ = cook_quickly(tab)
+  expect tab.texts(css(".tally")) == ["3/10"]
+  tab.click("Menu")
+  expect tab.texts(css(".choice small"))[..4]
+    == ["12 paces", "9 paces", "8 paces", "Not served yet"]
+  expect tab.texts(css("[data-medal=starred] strong")) == ["1. Midnight Toast", "3. Pancakes"]
+}
+
+test "a slower dinner doesn't replace a quicker one" {
+  tab = open_with(`{"best_paces":[["toast",11]]}`)
+  fit_first_kitchen(tab)
+  _ = cook_quickly(tab)
+  tab.click("Menu")
+  expect tab.texts(css(".choice small"))[0] == "11 paces"
+}
+
+test "leaving in the middle of a dinner gives neither dish the credit" {
+  tab = open_tab("/")
+  fit_first_kitchen(tab)
+  tab.click("Cook")
+  choose(tab, 2)
+  wait(20s)
+  expect tab.texts(css(".tally")) == ["0/10"] and tab.count(css(".report")) == 0
+}
+
+test "two tabs keep each other's kitchens" {
+  (first, second) = (open_tab("/"), open_tab("/"))
+  choose(second, 2)
+  fit_first_kitchen(first)
+  second.press_in(piece(:oven), "enter")
+  choose(first, 2)
+  choose(second, 1)
+  expect place_of(first, :oven).starts_with("row 1, column 2")
+  expect place_of(second, :cupboard).starts_with("row 1, column 4")
+}
+
+test "a saved unit that doesn't fit goes back to the tray, and damaged text is ignored" {
+  overlapping = json.encode(Saved {
+    layouts: Map.of([Dish.toast], dish => (dish, [layouts.at(:cupboard, 3, 1)])),
+  })
+
+  tab = open_with(each(overlapping, `{"latest":"gruel"}`, "not JSON"))
+  expect place_of(tab, :cupboard) == "in the delivery"
+}
+
+test "the game can be played while the storage is full" {
+  tab = open_tab("/")
+  tab.set_storage_full(true)
+  fit_first_kitchen(tab)
+  expect cook_quickly(tab).starts_with("Dinner is served")
+}
