@@ -134,6 +134,9 @@ dialog { background: var(--sheet) }
 dialog > header { display: flex; align-items: center; justify-content: space-between }
 dialog h2 { margin: 0; font-family: var(--font-heading); font-size: 1.6rem }
 dialog.menu { width: 50rem; max-width: calc(100vw - 1.5rem) }
+dialog.help { width: 50rem; max-width: calc(100vw - 1.5rem) }
+.help .columns { --column-width: 14rem; --gap: 2rem }
+.help :is(p, li) { margin: 0 0 0.6rem }
 .tally { color: var(--muted-foreground); font-variant-numeric: tabular-nums }
 .menu ol { display: grid; grid-template-columns: repeat(auto-fill, minmax(8.2rem, 1fr)); gap: 0.5rem; padding: 0; list-style: none }
 .menu li { margin: 0 }

@@ -3,6 +3,7 @@ import widgets/tooltips
 import ./board { Board }
 import ./chooser { MenuButton }
 import ./commands
+import ./help { HelpButton }
 import ./recipe { Recipe }
 import ./toolbar { Toolbar }
 import ./verdict { Verdict }
@@ -11,6 +12,7 @@ view Page() {
   <div class="page" on.keydown={commands.hear(event)}>
     <header class="masthead">
       <h1>"Every Door " <em>"Must"</em> " Open"</h1>
+      <HelpButton/>
       <MenuButton/>
     </header>
     <main>

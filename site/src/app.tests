@@ -1,4 +1,5 @@
-import test_tabs { css, open_tab }
+import test_tabs { css, open_tab, role }
+import ./helpers { cook_quickly, piece, place_of, take_every_hint }
 
 with test_tabs
 
@@ -10,4 +11,27 @@ test "the first dinner shows its room, its units and its recipe" {
   expect tab.name_of(css("#unit-cupboard")) == "Cupboard, in the delivery"
   expect tab.texts(css(".step .needs"))
     == ["Stand at worktop and open cupboard", "Stand at worktop and open fridge"]
+}
+
+test "the whole menu can be played through" {
+  set_time_limit(120s)
+  tab = open_tab("/")
+  for paces in [12, 8, 8, 10, 16, 12, 27, 32, 30, 44] {
+    take_every_hint(tab)
+    expect cook_quickly(tab).starts_with("Dinner is served, in {paces} paces!")
+    if paces != 44 { tab.click("Next dinner") }
+  }
+
+  expect not tab.is_visible("Next dinner")
+  tab.click("Menu")
+  expect tab.is_visible("Every door has opened. Compliments to the fitter!")
+}
+
+test "the help opens and closes, and its keys don't reach the kitchen" {
+  tab = open_tab("/")
+  tab.press_in(piece(:cupboard), "enter")
+  tab.click("How to play")
+  expect tab.has_text(role(:dialog), "Flip the hinge")
+  for key in ["f", "escape"] { tab.press(key) }
+  expect tab.count(role(:dialog)) == 0 and place_of(tab, :cupboard).ends_with("hinge on the left")
 }

@@ -91,6 +91,12 @@ pub fn nudge(direction: Direction) {
   if next_place(@kitchen, unit, direction) is some(moved) { put(moved) }
 }
 
+pub fn take_hint() {
+  hint = @puzzle.next_hint(@kitchen) else return
+  change_to(@puzzle.with_hint(@kitchen, hint))
+  select(hint.kind)
+}
+
 pub fn start_over() { change_to(@puzzle.kitchen_with([])) }
 
 pub fn step_back() {

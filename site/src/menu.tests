@@ -30,3 +30,22 @@ test "a fixed unit can be flipped but not moved, and nothing else can be smuggle
     puzzle.kitchen_with([at(:worktop, 5, 1), at(:fridge, 1, 1, hinge: :right), at(:hob, 2, 2)])
   expect kitchen.units.values() == [at(:fridge, 1, 1, hinge: :right), at(:worktop, 3, 1)]
 }
+
+test "from any kitchen, a hint for each unit leads to a dinner that's served" (
+  dish: Dish,
+  places: List<u8>,
+) {
+  puzzle = dish.puzzle()
+  var kitchen = puzzle.kitchen_with([])
+  for index, kind in puzzle.delivered() {
+    place = places.get(index) else break
+    cell = kitchen.room.floor[place % kitchen.room.floor.size]
+    kitchen.put(at(kind, cell.x, cell.y))
+  }
+
+  for _ in puzzle.answer {
+    if puzzle.next_hint(kitchen) is some(hint) { kitchen = puzzle.with_hint(kitchen, hint) }
+  }
+
+  expect puzzle.next_hint(kitchen) is none and cook(kitchen, puzzle.steps).failure is none
+}

@@ -34,7 +34,7 @@ pub view Toolbar() {
         data-tip-keys="F"
         on.click={game.flip()}
       >
-        <Icon name={icons.flip_horizontal_2}/>
+        <Icon name={icons.arrow_left_right}/>
         if game.selected == :sink { "Flip basin" } else { "Flip hinge" }
       </button>
       <Tool
@@ -45,6 +45,12 @@ pub view Toolbar() {
       />
     </div>
     <div role="group" aria-label="The whole kitchen">
+      <Tool
+        label="Hint: fit one unit the chef's way"
+        icon={icons.lightbulb}
+        disabled={game.puzzle.next_hint(game.kitchen) is none}
+        on.click={game.take_hint()}
+      />
       <Tool
         label="Undo"
         icon={icons.undo_2}

@@ -34,3 +34,13 @@ pub fn Puzzle.kitchen_with(self, units: [Unit]) -> Kitchen {
 }
 
 pub fn Puzzle.chefs_paces(self) -> Int { cook(@kitchen_with(@answer), @steps).paces() }
+
+// The first of the chef's units that the kitchen doesn't have in the same way.
+pub fn Puzzle.next_hint(self, kitchen: Kitchen) -> Unit? {
+  @answer.first_where(unit => kitchen.units.get(unit.kind) != unit)
+}
+
+// Fits a hinted unit, and sends back whatever was standing in its place.
+pub fn Puzzle.with_hint(self, kitchen: Kitchen, hint: Unit) -> Kitchen {
+  @kitchen_with(kitchen.units.values().filter(unit => not unit.overlaps(hint)) + [hint])
+}
