@@ -56,6 +56,7 @@
 .dragging, .dragging .piece { cursor: grabbing }
 .dragging .glides { transition: none }
 .carried { filter: drop-shadow(0 4px 4px #0005); opacity: 0.92 }
+.piece:focus-visible .name { text-decoration: underline }
 .selection { fill: none; stroke: #e0432a; stroke-width: 2.5 }
 
 .contents, .grain, .grip, .burner, .knobs, .tap, .stripes, .tail, .whiskers { fill: none; stroke-linecap: round }
@@ -71,6 +72,8 @@
 .basin { fill: #8fc6de; stroke: var(--ink) }
 .plughole { fill: var(--ink) }
 .tap { stroke: #56656a; stroke-width: 4 }
+.lawn { fill: var(--paint) }
+.daisy { fill: #f4c552; stroke: #fff; stroke-width: 2.2 }
 .cushion { fill: #b9524a; stroke: var(--ink); stroke-width: 1.3 }
 .fur { fill: var(--paint); stroke: #7a4313; stroke-linejoin: round }
 .stripes { stroke: #b8681f; stroke-width: 2.5 }
@@ -97,6 +100,10 @@
 #cook .right { animation-direction: alternate-reverse }
 [data-activity=cheering] .hand { animation-duration: 0.22s; animation-iteration-count: 10 }
 
+/* Dinner */
+.serving { color: #b8431f; font-size: 26px; animation: slide 0.6s ease-out backwards }
+.serving > circle { fill: #fff; stroke: #3d7a7c; stroke-width: 1.6 }
+
 /* A bump */
 #impact path { fill: #ffd93d; stroke: #c92a12; stroke-width: 1.8; stroke-linejoin: round; animation: pop 0.3s ease-out }
 #board:has(#impact) { animation: shake 0.3s }
@@ -104,6 +111,7 @@
 
 @keyframes paddle { from { translate: 0 -4px } to { translate: 0 7px } }
 @keyframes puff { from { scale: 0.3; opacity: 1 } to { scale: 1.6; opacity: 0 } }
+@keyframes slide { from { translate: -90px; rotate: -120deg; opacity: 0 } }
 @keyframes pop { from { scale: 0.2 } 60% { scale: 1.35 } }
 @keyframes shake { 20%, 60% { translate: -4px 1px } 40%, 80% { translate: 4px -1px } }
 

@@ -33,9 +33,11 @@ body { background: var(--paper) }
 .masthead h1 { margin: 0 auto 0 0; font-size: 1.75rem; letter-spacing: -0.01em }
 .masthead em { color: var(--primary-text) }
 
-main { display: grid; grid-template-columns: minmax(0, 1fr) 25rem; gap: 2rem }
+main { display: grid; grid-template-columns: minmax(0, 1fr) min(27.5rem, 40%); gap: 1.5rem }
 .workshop { display: grid; grid-template-rows: minmax(0, 1fr) auto; gap: 0.5rem; min-height: 0 }
-aside { display: flex; flex-direction: column; justify-content: safe center; gap: 0.75rem; min-height: 0 }
+aside { display: flex; flex-direction: column; gap: 0.75rem; min-height: 0; padding-top: clamp(0px, 20dvh - 7rem, 4rem) }
+button:not(.primary, .ghost, .plain) { border: 1px solid var(--rule); background: var(--sheet) }
+button:not(.primary, .ghost, .plain):enabled:hover { border-color: var(--muted-foreground) }
 
 /* The toolbar */
 .toolbar { display: flex; flex-wrap: wrap; justify-content: center; gap: 0.4rem 1.5rem }
@@ -97,10 +99,12 @@ aside { display: flex; flex-direction: column; justify-content: safe center; gap
 .unit-chip svg { display: inline; width: 1em; height: 1em; margin-right: 0.2em; vertical-align: -0.12em }
 
 /* The Cook button and its report */
+/* The report comes below the buttons, or above them on a phone, so that they never move. */
+.verdict { display: flex; flex-direction: column-reverse }
 .verdict-buttons { display: flex; gap: 0.5rem }
 .verdict-buttons button { flex: 1; min-height: 3rem; font-size: 1.1rem; font-weight: 600 }
 .report {
-  margin-bottom: 0.6rem;
+  margin: 0.6rem 0;
   padding: 0.65rem 1rem;
   border: 1px solid var(--tone);
   border-radius: var(--radius);
@@ -161,12 +165,28 @@ dialog.help { width: 50rem; max-width: calc(100vw - 1.5rem) }
   .report .plate { animation: none }
 }
 
+/* On a narrow screen the recipe goes below the kitchen, with its steps as near to it as can be. */
 @media (max-width: 52rem) {
-  .page { height: auto; max-height: none; padding: 0.6rem 0.75rem }
-  .masthead h1 { font-size: 1.2rem }
+  .page { height: auto; max-height: none; gap: 0; padding: 0.4rem 0.75rem 0 }
+  .masthead { gap: 0 }
+  .masthead h1 { font-size: 1.15rem }
+  .masthead button, .toolbar button { height: 2.5rem; min-height: 0; padding-inline: 0.55rem; font-size: 0.9rem }
+  .masthead .icon, .toolbar .icon { width: 2.4rem; min-width: 0; padding: 0 }
   main { grid-template-columns: minmax(0, 1fr); gap: 0.6rem }
-  #board { height: auto; max-height: 62dvh }
-  .recipe h2 { font-size: 1.35rem }
   aside { display: contents }
-  .verdict { position: sticky; bottom: 0.5rem }
+  .workshop { gap: 0.2rem }
+  #board { height: auto; max-height: 62dvh }
+
+  .toolbar, .toolbar [role=group] { column-gap: 0.2rem }
+  .advice { font-size: 0.8rem }
+
+  .recipe { display: grid; padding: 0.5rem 0.8rem 0; font-size: 0.9rem }
+  .recipe hgroup { display: flex; flex-direction: row-reverse; align-items: baseline; justify-content: space-between; margin-bottom: 0.3rem }
+  .recipe h2 { font-size: 1.2rem }
+  .recipe .tip { order: 1 }
+  .step { margin-block: 0; padding-block: 0.25rem; row-gap: 0; font-size: inherit }
+  .needs { font-size: 0.8rem }
+
+  .verdict { position: sticky; bottom: 0; flex-direction: column; margin: 0 -0.75rem; padding: 0.4rem 0.75rem; background: var(--paper) }
+  .report { margin: 0 0 0.4rem; padding: 0.45rem 0.75rem; font-size: 0.9rem }
 }

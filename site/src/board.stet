@@ -2,6 +2,7 @@
 import ./game
 import ./hand
 import ./picture/cook_art { Cook, Impact }
+import ./picture/dish_art { Servings }
 import ./picture/layout { centre_of, length_of, picture_size, tray_scale }
 import ./picture/room_art { RoomPlan, Tray }
 import ./picture/unit_art { Arc, At, Footprints, Oriented, Padlock, UnitArt }
@@ -15,11 +16,18 @@ fn shown(kind: Kind) -> Unit? {
   if hand.landing is some(unit) and unit.kind == kind { unit } else { game.kitchen.units.get(kind) }
 }
 
+live tray_label = if service.is_served {
+  "Bon appétit"
+} else if game.kitchen.units.size == game.puzzle.answer.size {
+  "Drag a unit here to send it back"
+} else {
+  "Delivery"
+}
+
 pub view Board() {
   live room = game.kitchen.room
   live size = picture_size(@room)
   live kinds = game.puzzle.answer.map(unit => unit.kind)
-  live is_all_fitted = @kinds.all(kind => game.kitchen.units.has(kind))
 
   <svg
     id="board"
@@ -34,10 +42,8 @@ pub view Board() {
     on.pointercancel={hand.let_go()}
   >
     <RoomPlan room={@room}/>
-    <Tray
-      room={@room}
-      label={if @is_all_fitted { "Drag a unit here to send it back" } else { "Delivery" }}
-    />
+    <Tray room={@room} label={@tray_label}/>
+    if service.is_served { <Servings dish={game.dish} room={@room}/> }
     for unit in @kinds.filter_map(kind => shown(kind)) key unit.kind { <Sweep unit={unit}/> }
     for kind in @kinds { <Piece kind={kind}/> }
     <Cook frame={service.frame}/>

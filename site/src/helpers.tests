@@ -52,8 +52,6 @@ pub fn choose(tab: BrowserTab, number: Int) {
   tab.click(css(".menu li:nth-child({number}) button"))
 }
 
-pub const hint_button = "Hint: fit one unit the chef's way"
-
 pub fn take_every_hint(tab: BrowserTab) {
-  while tab.is_enabled(hint_button) { tab.click(hint_button) }
+  while tab.is_enabled("Hint") { tab.click("Hint") }
 }

@@ -54,7 +54,10 @@ view StepRow(index: Int, step: Step) {
       <strong>{step.words}</strong>
       <span class="needs">
         "Stand at " <Chip kind={step.station}/> " and open "
-        for kind in step.open { <Chip kind={kind}/> " " }
+        for position, kind in step.open key position {
+          if position > 0 { " + " }
+          <Chip kind={kind}/>
+        }
       </span>
     </button>
   </li>

@@ -10,6 +10,8 @@ import ./show/projector
 // This is set once the dinner has been acted out, so as not to give away the ending.
 pub var outcome: Dinner? = none
 
+pub live is_served = @outcome is some(result) and result.failure is none
+
 pub live frame = projector.frame else opening_frame(game.kitchen.room)
 
 // The step that's being acted out, or that went wrong.

@@ -3,6 +3,7 @@ import icons { Drawing, Icon }
 import ./game
 
 live advice = game.refusal else advice_for_selection()
+live flipped_part = if game.selected == :sink { "basin" } else { "hinge" }
 
 fn advice_for_selection() -> Text {
   kind = game.selected else return "Drag a unit to move it, or pick it to turn and flip it."
@@ -29,13 +30,14 @@ pub view Toolbar() {
         <Icon name={icons.rotate_cw}/>"Turn"
       </button>
       <button
+        aria-label="Flip {@flipped_part}"
         disabled={not game.can_flip}
         data-tip="Swap left and right"
         data-tip-keys="F"
         on.click={game.flip()}
       >
         <Icon name={icons.arrow_left_right}/>
-        if game.selected == :sink { "Flip basin" } else { "Flip hinge" }
+        <span>"Flip" <span class="wide-only">" {@flipped_part}"</span></span>
       </button>
       <Tool
         label="Send back"
@@ -45,12 +47,14 @@ pub view Toolbar() {
       />
     </div>
     <div role="group" aria-label="The whole kitchen">
-      <Tool
-        label="Hint: fit one unit the chef's way"
-        icon={icons.lightbulb}
+      <button
+        aria-label="Hint"
         disabled={game.puzzle.next_hint(game.kitchen) is none}
+        data-tip="Fit one unit the chef's way"
         on.click={game.take_hint()}
-      />
+      >
+        <Icon name={icons.lightbulb}/><span class="wide-only">"Hint"</span>
+      </button>
       <Tool
         label="Undo"
         icon={icons.undo_2}

@@ -8,8 +8,6 @@ import ./show/projector
 import ./words { explain }
 
 pub view Verdict() {
-  live is_served = service.outcome is some(result) and result.failure is none
-
   <div class="verdict">
     <div role="status">
       if service.outcome is some(result) {
@@ -22,7 +20,7 @@ pub view Verdict() {
     </div>
     <div class="verdict-buttons">
       <button
-        class.primary={not @is_served}
+        class.primary={not service.is_served}
         on.click={if service.serve.running { projector.skip() } else { service.serve() }}
       >
         if service.serve.running {
@@ -32,7 +30,7 @@ pub view Verdict() {
           if service.outcome is none { "Cook" } else { "Cook again" }
         }
       </button>
-      if @is_served and game.dish.next() is some(next) {
+      if service.is_served and game.dish.next() is some(next) {
         <button class="primary" on.click={game.open(next)}>
           "Next dinner"<Icon name={icons.arrow_right}/>
         </button>

@@ -1,6 +1,8 @@
 // A finished dish, on its plate.
 import icons { Drawing, Icon }
 import ../menu { Dish }
+import ../rules/room { Room }
+import ./layout { picture_size, tray_top }
 
 fn icon_for(dish: Dish) -> Drawing {
   match dish {
@@ -19,4 +21,23 @@ fn icon_for(dish: Dish) -> Drawing {
 
 pub view Plate(dish: Dish) {
   <span class="plate"><Icon name={icon_for(dish)}/></span>
+}
+
+// The plates that slide onto the tray when dinner is served.
+pub view Servings(dish: Dish, room: Room) {
+  <g
+    class="servings"
+    transform="translate({picture_size(room).x / 2.0} {tray_top(room) + 47.0})"
+    aria-hidden="true"
+  >
+    for place in -2..=2 {
+      <g transform="translate({place * 64} 0)">
+        <g class="serving" style.animation-delay="{(2 - place) * 90}ms">
+          <circle r="26"/>
+          <circle r="21"/>
+          <Icon name={icon_for(dish)} x="-13" y="-13" width="26" height="26"/>
+        </g>
+      </g>
+    }
+  </g>
 }

@@ -94,7 +94,9 @@ pub view UnitArt(unit: Unit, openness: F64 = 0.0) {
     <Body kind={unit.kind}/>
     if unit.kind.door == :hinged { <HingedDoor kind={unit.kind} openness={openness}/> }
   </Oriented>
-  <Label kind={unit.kind}/>
+  <g transform="translate(0 {if unit.kind == :back_door { -8 } else { 0 }})">
+    <Label kind={unit.kind}/>
+  </g>
 }
 
 view Label(kind: Kind) {
@@ -115,6 +117,8 @@ view Body(kind: Kind) {
 
   if kind == :cat {
     <Cat/>
+  } else if kind == :back_door {
+    <Garden/>
   } else {
     <rect class="body" x={1.5 - @length / 2.0} y="-28.5" width={@length - 3.0} height="53" rx="5"/>
   }
@@ -182,6 +186,16 @@ view Sink() {
   <path class="tap" d="M -31 -24 v 15 M -39 -23 h 16"/>
   <path class="grain" d="M 16 -16 h 36 m -36 8 h 36 m -36 8 h 36 m -36 8 h 36 m -36 8 h 36"/>
   <rect class="door" x="-58" y="23.5" width="116" height="5" rx="2"/>
+}
+
+// The back door has no cabinet behind it, only a step down to the garden.
+view Garden() {
+  <rect class="lawn" x="-44" y="-31" width="88" height="45" rx="14"/>
+  <rect class="lawn" x="-31" y="0" width="62" height="14"/>
+  <rect class="threshold" x="-30" y="14" width="60" height="16"/>
+  for (x, y) in [(-34, -18), (-27, -9), (35, -14), (28, -22)] key (x, y) {
+    <circle class="daisy" cx={x} cy={y} r="2.4"/>
+  }
 }
 
 view Cat() {
