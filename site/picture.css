@@ -36,6 +36,8 @@
 .sweep { transition: opacity 0.2s }
 .sweep[data-emphasis=dimmed] { opacity: 0.14 }
 .sweep[data-emphasis=lit] .arc { fill-opacity: 0.6; stroke-dasharray: none }
+.on-top { pointer-events: none }
+#board .on-top :is(.arc, circle, ellipse) { fill: none }
 .padlock circle { fill: var(--ink) }
 .padlock path { fill: none; stroke: #fffdf7; stroke-linejoin: round; stroke-width: 1.1 }
 .body, .door, .inside { stroke: var(--ink); stroke-width: 1.3 }
@@ -57,7 +59,7 @@
 .dragging .glides { transition: none }
 .carried { filter: drop-shadow(0 4px 4px #0005); opacity: 0.92 }
 .piece:focus-visible .name { text-decoration: underline }
-.selection { fill: none; stroke: #e0432a; stroke-width: 2.5 }
+.selection { fill: none; stroke: #1f8fe0; stroke-width: 2.8 }
 
 .contents, .grain, .grip, .burner, .knobs, .tap, .stripes, .tail, .whiskers { fill: none; stroke-linecap: round }
 .contents { stroke: #7c888b; stroke-width: 2 }

@@ -15,7 +15,7 @@
   --bad: light-dark(#bf2e1c, #ff9483);
 }
 
-body { background: var(--paper) }
+html, body { background: var(--paper) }
 
 .page {
   display: grid;

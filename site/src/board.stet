@@ -28,6 +28,7 @@ pub view Board() {
   live room = game.kitchen.room
   live size = picture_size(@room)
   live kinds = game.puzzle.answer.map(unit => unit.kind)
+  live units = @kinds.filter_map(kind => shown(kind))
 
   <svg
     id="board"
@@ -44,8 +45,15 @@ pub view Board() {
     <RoomPlan room={@room}/>
     <Tray room={@room} label={@tray_label}/>
     if service.is_served { <Servings dish={game.dish} room={@room}/> }
-    for unit in @kinds.filter_map(kind => shown(kind)) key unit.kind { <Sweep unit={unit}/> }
+    <g class="on-floor">
+      for unit in @units key unit.kind { <Sweep unit={unit}/> }
+    </g>
     for kind in @kinds { <Piece kind={kind}/> }
+
+    // The outlines are drawn again over the units, which would otherwise hide a clash.
+    <g class="on-top">
+      for unit in @units key unit.kind { <Sweep unit={unit}/> }
+    </g>
     <Cook frame={service.frame}/>
     if service.frame.impact is some(point) { <Impact point={point}/> }
     if hand.dragged is some(held) { <Carried held={held}/> }

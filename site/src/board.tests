@@ -10,7 +10,7 @@ fn extent(tab: BrowserTab, selector: Str) -> List<Int> {
   first = tab.bounding_boxes(css(".tile"))[0]
   next = tab.bounding_boxes(css(".tile"))[1]
   side = next.x - first.x
-  box = tab.bounding_box(css(selector))
+  box = tab.bounding_box(css(".on-floor {selector}"))
   (left, top) = (box.x - first.x + side, box.y - first.y + side)
   [left, top, left + box.width, top + box.height].map(
     edge => (edge * 10.0 / side).round().to_int_clamped()
@@ -34,7 +34,7 @@ test "an arc is drawn where its door swings, and the footprints where the cook s
 
 fn emphasis(tab: BrowserTab) -> List<Text> {
   ["worktop", "cupboard", "fridge"].map(
-    kind => tab.attribute(css(".sweep[data-kind={kind}]"), "data-emphasis") else ""
+    kind => tab.attribute(css(".on-floor .sweep[data-kind={kind}]"), "data-emphasis") else ""
   )
 }
 

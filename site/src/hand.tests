@@ -42,11 +42,11 @@ test "a unit can be fitted by picking it and then a tile" {
 test "a drag shows the arc where the unit would land" {
   tab = open_tab("/")
   pick_up(tab, :cupboard)
-  expect tab.count(css(".sweep[data-kind=cupboard]")) == 0
+  expect tab.count(css(".on-floor .sweep[data-kind=cupboard]")) == 0
   point_at_cell(tab, 4, 1)
-  expect tab.count(css(".sweep[data-kind=cupboard]")) == 1
+  expect tab.count(css(".on-floor .sweep[data-kind=cupboard]")) == 1
   point_at_cell(tab, 3, 1)
-  expect tab.count(css(".sweep[data-kind=cupboard]")) == 0
+  expect tab.count(css(".on-floor .sweep[data-kind=cupboard]")) == 0
 }
 
 test "a touch that's interrupted moves nothing, and a second finger can't steal a drag" {
