@@ -20,7 +20,6 @@ pub live current_step: Int? = projector.frame?.step
 pub action serve() {
   skip if running
 
-  game.select(none)
   @outcome = none
   result = cook(game.kitchen, game.puzzle.steps)
   await projector.play(film_of(game.kitchen, game.puzzle.steps, result))

@@ -1,5 +1,5 @@
 import test_tabs { BrowserTab, becomes_true, css, open_tab, wait }
-import ./helpers { cook_quickly, drag_to, fit_first_kitchen, piece }
+import ./helpers { cook_quickly, drag_to, fit_first_kitchen, piece, place_of }
 
 with test_tabs
 
@@ -68,4 +68,12 @@ test "changing the kitchen calls off a dinner, whether or not it has ended" {
   expect tab.count(css(".report")) == 0 and tab.is_visible("Cook")
   expect progress(tab) == ["to_do", "to_do"]
   expect tab.attribute(css("#cook"), "transform") == "translate(210 270)"
+}
+
+test "cooking by the keyboard leaves the focused unit ready to be flipped" {
+  tab = open_tab("/")
+  tab.press_in(piece(:fridge), "c")
+  expect becomes_true(5s, () => tab.is_visible(css(".report")))
+  tab.press("f")
+  expect place_of(tab, :fridge).ends_with("hinge on the right")
 }

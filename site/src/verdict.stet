@@ -7,6 +7,11 @@ import ./service
 import ./show/projector
 import ./words { explain }
 
+fn cook_or_skip() {
+  game.select(none)
+  if service.serve.running { projector.skip() } else { service.serve() }
+}
+
 pub view Verdict() {
   <div class="verdict">
     <div role="status">
@@ -19,10 +24,7 @@ pub view Verdict() {
       }
     </div>
     <div class="verdict-buttons">
-      <button
-        class.primary={not service.is_served}
-        on.click={if service.serve.running { projector.skip() } else { service.serve() }}
-      >
+      <button class.primary={not service.is_served} on.click={cook_or_skip()}>
         if service.serve.running {
           <Icon name={icons.fast_forward}/>"Skip to the end"
         } else {
