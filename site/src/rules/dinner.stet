@@ -1,7 +1,7 @@
 // A whole recipe, acted out as far as its first blocked step.
 import ./grid { Cell }
 import ./kitchen { Kitchen }
-import ./scene { Scene, Step, Trouble, act_out, can_be_done, standing_place }
+import ./scene { Scene, Step, Trouble, act_out, can_be_done, is_to_blame, standing_place }
 
 pub data Failure { step: Size, trouble: Trouble }
 
@@ -31,6 +31,12 @@ pub fn cook(kitchen: Kitchen, steps: [Step]) -> Dinner {
       and not goes_well(kitchen, steps, failure.step)
       and (every i in 0..failure.step { goes_well(kitchen, steps, i) })
       and not failure.trouble.things().is_empty()
+      and is_to_blame(
+        kitchen,
+        starting_place(kitchen, steps, failure.step),
+        steps[failure.step],
+        failure.trouble,
+      )
   }
 
   claim result.scenes.size

@@ -53,17 +53,31 @@ spec fn can_fetch(kitchen: Kitchen, place: Cell, open: [Kind], kind: Kind) -> Bo
   can_reach(place, reaching_cells(kitchen, kind), free_cells(kitchen, solid_things(open)))
 }
 
+// The trouble is this step's own, and not some other.
+pub spec fn is_to_blame(kitchen: Kitchen, start: Cell, step: Step, trouble: Trouble) -> Bool {
+  opaque
+
+  match (trouble, standing_place(kitchen, step)) {
+    (:unfitted(kinds), _) => every kind in kinds {
+      (kind == step.station or step.open.has(kind)) and not kitchen.units.has(kind)
+    }
+    (:no_way_to_station(blocked), some(place)) => blocked == walk(kitchen, [], start, [place])
+    (:bumped(hit), some(place)) => hit == bumps(kitchen, step.open, place)
+    (:out_of_reach(kind, blocked), some(place)) => step.open.has(kind)
+      and blocked == walk(kitchen, step.open, place, reaching_cells(kitchen, kind))
+    else => false
+  }
+}
+
 pub fn act_out(kitchen: Kitchen, start: Cell, step: Step) -> Scene {
   claim (result.trouble is none) == can_be_done(kitchen, start, step)
-  claim if result.trouble is some(trouble) { not trouble.things().is_empty() }
+  claim if result.trouble is some(trouble) {
+    not trouble.things().is_empty() and is_to_blame(kitchen, start, step, trouble)
+  }
 
   // Whatever happens, the cook never jumps, or walks through a wall or a unit.
   claim is_safe_walk(kitchen, result.approach)
   claim every errand in result.errands { is_safe_walk(kitchen, errand) }
-
-  claim if result.trouble is some(:bumped(hit)) {
-    standing_place(kitchen, step) is some(place) and hit == bumps(kitchen, step.open, place)
-  }
 
   unfitted = ([step.station] + step.open).filter(kind => not kitchen.units.has(kind))
   if not unfitted.is_empty() {
@@ -89,7 +103,10 @@ fn run_errands(kitchen: Kitchen, place: Cell, open: [Kind]) -> (List<List<Cell>>
   claim every errand in result.0 { is_safe_walk(kitchen, errand) }
   claim (result.1 is none) == every kind in open { can_fetch(kitchen, place, open, kind) }
   claim if result.1 is some(trouble) {
-    trouble is :out_of_reach(_, _) and not trouble.things().is_empty()
+    trouble is :out_of_reach(kind, blocked)
+      and open.has(kind)
+      and not blocked.in_the_way.is_empty()
+      and blocked == walk(kitchen, open, place, reaching_cells(kitchen, kind))
   }
 
   var errands = List<List<Cell>>()
