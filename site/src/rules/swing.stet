@@ -128,13 +128,6 @@ pub fn Swing.shared_spot(self, other: Swing) -> Spot? {
 
   mine = @swept_cells()
   theirs = other.swept_cells()
-  prove every cell: Cell {
-    if not mine.has(cell) { @misses_in(other, cell) }
-  }
-
-  prove every cell: Cell {
-    if not theirs.has(cell) { @misses_in(other, cell) }
-  }
 
   for index, cell in mine {
     invariant every done in mine[..index] { @misses_in(other, done) }
