@@ -137,6 +137,16 @@ pub fn hits(kitchen: Kitchen, door: Kind, thing: Thing) -> Bool {
     }
   }
 
+  // Nor does it see a hit where there's none.
+  claim if result {
+    door_of(kitchen, door) is some(swing) and match thing {
+      :door(kind) => kind != door
+        and door_of(kitchen, kind) is some(other)
+        and swing.shared_spot(other) is not none
+      else => any cell in swing.swept_cells() { thing.is_on(kitchen, cell) }
+    }
+  }
+
   swing = door_of(kitchen, door) else return false
   match thing {
     :door(kind) => kind != door and door_of(kitchen, kind) is some(other) and swing.crosses(other)
