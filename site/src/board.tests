@@ -1,17 +1,17 @@
-import test_tabs { BrowserTab, css, open_blank_tab, open_tab, wait }
-import ./helpers { drag_to, fit_first_kitchen }
+import test_tabs { BrowserTab, becomes_true, css, open_blank_tab, open_tab, wait }
+import ./helpers { choose, drag_to, fit_first_kitchen, take_every_hint }
 
 with test_tabs
 
-// Where a shape is drawn, as its left, top, right and bottom in tenths of a cell. The first tile of
-// the first room is the cell (1, 1).
-fn extent(tab: BrowserTab, selector: Str) -> List<Int> {
+// Where a shape is drawn, as its left, top, right and bottom in tenths of a cell. It's measured
+// from the room's first tile, which is in row 1.
+fn extent(tab: BrowserTab, selector: Str, first_column: F64 = 1.0) -> List<Int> {
   wait(300ms)
   first = tab.bounding_boxes(css(".tile"))[0]
   next = tab.bounding_boxes(css(".tile"))[1]
   side = next.x - first.x
   box = tab.bounding_box(css(".on-floor {selector}"))
-  (left, top) = (box.x - first.x + side, box.y - first.y + side)
+  (left, top) = (box.x - first.x + side * first_column, box.y - first.y + side)
   [left, top, left + box.width, top + box.height].map(
     edge => (edge * 10.0 / side).round().to_int_clamped()
   )
@@ -30,6 +30,29 @@ test "an arc is drawn where its door swings, and the footprints where the cook s
   expect extent(tab, "[data-kind=cupboard] .arc") == [30, 20, 40, 37]
   tab.press("r")
   expect extent(tab, "[data-kind=cupboard] .arc") == [33, 10, 50, 20]
+}
+
+test "wide units and sliding doors are drawn to their size" {
+  tab = open_blank_tab()
+  tab.set_reduced_motion(true)
+  tab.visit("/")
+  choose(tab, 9)
+  expect extent(tab, "[data-kind=sink] .footprints", first_column: 2.0) == [61, 21, 69, 29]
+  take_every_hint(tab)
+  expect extent(tab, "[data-kind=sink] .footprints", first_column: 2.0) == [51, 21, 59, 29]
+  expect extent(tab, "[data-kind=larder] .arc", first_column: 2.0) == [16, 20, 50, 40]
+  expect extent(tab, "[data-kind=dishwasher] .arc", first_column: 2.0) == [20, 20, 30, 30]
+}
+
+test "a drawer slides all the way out when its step opens it" {
+  tab = open_tab("/")
+  choose(tab, 4)
+  take_every_hint(tab)
+  tab.click("Cook")
+  expect becomes_true(
+    3s,
+    () => tab.attribute(css("#unit-drawers .leaf"), "transform") == "translate(0 56)",
+  )
 }
 
 fn emphasis(tab: BrowserTab) -> List<Text> {

@@ -1,5 +1,5 @@
 import test_tabs { css, open_tab }
-import ./helpers { board, click_cell, drag_to, pick_up, piece, place_of, point_at_cell }
+import ./helpers { board, choose, click_cell, drag_to, pick_up, piece, place_of, point_at_cell }
 
 with test_tabs
 
@@ -63,4 +63,16 @@ test "a touch that's interrupted moves nothing, and a second finger can't steal 
   tab.finger_up(finger: 2)
   tab.finger_up()
   expect place_of(tab, :cupboard) == by_the_worktop
+}
+
+test "a wide unit lands on the two cells that are nearest" {
+  tab = open_tab("/")
+  choose(tab, 6)
+  for x in [215.0, 265.0] {
+    pick_up(tab, :larder)
+    tab.point_at(css(board), x, 150.0)
+    tab.pointer_up()
+    expect place_of(tab, :larder).starts_with("row 2, column 3")
+    tab.click("Send back")
+  }
 }

@@ -1,5 +1,7 @@
 import test_tabs { BrowserTab, becomes_true, css, open_tab, wait }
-import ./helpers { cook_quickly, drag_to, fit_first_kitchen, piece, place_of }
+import ./helpers {
+  cook_quickly, drag_to, fit_first_kitchen, pick_up, piece, place_of, point_at_cell,
+}
 
 with test_tabs
 
@@ -76,4 +78,15 @@ test "cooking by the keyboard leaves the focused unit ready to be flipped" {
   expect becomes_true(5s, () => tab.is_visible(css(".report")))
   tab.press("f")
   expect place_of(tab, :fridge).ends_with("hinge on the right")
+}
+
+test "a unit in the cook's way is named and outlined, until a drag begins" {
+  tab = open_tab("/")
+  drag_to(tab, :cupboard, 3, 3)
+  expect cook_quickly(tab)
+    == "Stopped at step 1: Find the bread / The cook can't get to the worktop. In the way: the cupboard."
+  expect tab.count(css(".blamed")) == 1 and tab.count(css("#unit-cupboard.blamed")) == 1
+  pick_up(tab, :cupboard)
+  point_at_cell(tab, 4, 1)
+  expect tab.count(css(".blamed, .report, #impact")) == 0
 }

@@ -83,3 +83,18 @@ test "any kitchen can be filmed, with the cook on free floor and the right endin
       and not kitchen.units.any((_, unit) => unit.occupies(cell))
   }
 }
+
+test "the cook fetches from each door in the recipe's order" {
+  puzzle = Dish.souffle.puzzle()
+  kitchen = puzzle.kitchen_with(puzzle.answer)
+  reel = film_of(kitchen, puzzle.steps, cook(kitchen, puzzle.steps))
+  var fetched = List<(Int, Kind)>()
+  for moment in 0..200 {
+    frame = reel.frame_at(reel.seconds() * F64(moment) / 200.0)
+    if frame.fetched_from is some(kind) and not fetched.has((frame.step, kind)) {
+      fetched.push((frame.step, kind))
+    }
+  }
+
+  expect fetched == [(0, Kind.fridge), (1, Kind.fridge), (1, Kind.oven)]
+}
