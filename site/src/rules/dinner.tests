@@ -61,3 +61,10 @@ test "paces count the way in, and each errand there and back" {
   // It's four paces to the hob, two to the oven's front and two to the side of the drawer.
   expect cook(kitchen, [opening([:oven]), opening([:drawers])]).paces() == 4 + 2 * 2 + 2 * 2
 }
+
+test "a station on the edge of the plan, facing out, faces the wall" {
+  kitchen = fitted("##.##\n#...#\n#@###", [at(:hob, 2, 0, facing: :north)])
+
+  // The only way to the cell beyond it is through the hob itself.
+  expect cook(kitchen, [opening([])]).failure?.trouble.things() == [Thing.wall, Thing.unit(:hob)]
+}

@@ -1,5 +1,5 @@
 // An empty room. Whatever is neither floor nor the doorway is wall.
-import ./grid { Cell }
+import ./grid { Cell, Direction }
 
 // The width and the height include the outer walls, which are one cell thick.
 pub data Room { width: Int, height: Int, floor: List<Cell>, walls: List<Cell>, doorway: Cell }
@@ -15,6 +15,14 @@ pub fn Room.from_plan(plan: Str) -> Room {
         '@' => doorway = Cell { x, y }
         else => walls.push(Cell { x, y })
       }
+    }
+  }
+
+  // The floor reaches the plan's edge at a back door, so the wall has to carry on behind it.
+  for cell in floor {
+    for direction in Direction.all {
+      beyond = cell.moved(direction)
+      if not (0 <= beyond.x < rows[0].size and 0 <= beyond.y < rows.size) { walls.push(beyond) }
     }
   }
 
