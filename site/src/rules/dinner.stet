@@ -19,6 +19,11 @@ spec fn goes_well(kitchen: Kitchen, steps: [Step], index: Int) -> Bool {
     and can_be_done(kitchen, starting_place(kitchen, steps, index), steps[index])
 }
 
+spec fn is_scene_of(kitchen: Kitchen, steps: [Step], index: Int, scene: Scene) -> Bool {
+  0 <= index < steps.size
+    and scene == act_out(kitchen, starting_place(kitchen, steps, index), steps[index])
+}
+
 pub fn cook(kitchen: Kitchen, steps: [Step]) -> Dinner {
   // Dinner is served only if every step can be done.
   claim if result.failure is none {
@@ -42,8 +47,33 @@ pub fn cook(kitchen: Kitchen, steps: [Step]) -> Dinner {
   claim result.scenes.size
     == if result.failure is some(failure) { failure.step + 1 } else { steps.size }
 
+  // Each scene acts out its own step, and only the last can have trouble, which is the failure's.
+  claim every i, scene in result.scenes { is_scene_of(kitchen, steps, i, scene) }
+  claim every i, scene in result.scenes {
+    scene.trouble == if result.failure?.step == i { result.failure?.trouble } else { none }
+  }
+
+  // The cook comes in by the doorway, and never jumps between one step and the next.
+  claim every i, scene in result.scenes {
+    scene.approach.first()
+      == if i == 0 { some(kitchen.room.doorway) } else { result.scenes[i - 1].approach.last() }
+  }
+
   var scenes = List<Scene>()
   for index, step in steps {
+    invariant scenes.size == index
+    invariant every i, scene in scenes {
+      is_scene_of(kitchen, steps, i, scene) and scene.trouble is none
+    }
+
+    invariant every i, scene in scenes {
+      scene.approach.first() == starting_place(kitchen, steps, i)
+    }
+
+    invariant every i, scene in scenes {
+      scene.approach.last() == starting_place(kitchen, steps, i + 1)
+    }
+
     scene = act_out(kitchen, starting_place(kitchen, steps, index), step)
     scenes.push(scene)
     if scene.trouble is some(trouble) {

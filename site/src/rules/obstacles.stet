@@ -58,20 +58,31 @@ pub fn Thing.is_across(self, kitchen: Kitchen, route: [Cell]) -> Bool {
   false
 }
 
-// The walk has no jumps, and doesn't pass through a wall or a unit.
-pub spec fn is_safe_walk(kitchen: Kitchen, route: [Cell]) -> Bool {
+// The route leads from the start to a goal. It has no jumps, and doesn't pass through a wall, a
+// unit or an open door.
+pub spec fn is_safe_walk(
+  kitchen: Kitchen,
+  open: [Kind],
+  start: Cell,
+  goals: [Cell],
+  route: [Cell],
+) -> Bool {
   opaque
 
-  every i in 1..route.size {
-    are_neighbours(route[i - 1], route[i])
-      and not kitchen.room.is_wall(route[i])
-      and every _, unit in kitchen.units { not unit.occupies(route[i]) }
-  }
+  route.size > 0
+    and route[0] == start
+    and goals.has(route[route.size - 1])
+    and every i in 1..route.size {
+      are_neighbours(route[i - 1], route[i])
+        and not kitchen.room.is_wall(route[i])
+        and (every _, unit in kitchen.units { not unit.occupies(route[i]) })
+        and every kind in open { not Thing.door(kind).is_on(kitchen, route[i]) }
+    }
 }
 
 pub fn walk(kitchen: Kitchen, open: [Kind], start: Cell, goals: [Cell]) -> Walk {
   spec solid = solid_things(open)
-  claim if result.in_the_way.is_empty() { is_safe_walk(kitchen, result.route) }
+  claim if result.in_the_way.is_empty() { is_safe_walk(kitchen, open, start, goals, result.route) }
   claim result.in_the_way.is_empty() == can_reach(start, goals, free_cells(kitchen, solid))
   claim is_route(result.route, start, goals, kitchen.room.cells())
 
@@ -84,16 +95,7 @@ pub fn walk(kitchen: Kitchen, open: [Kind], start: Cell, goals: [Cell]) -> Walk 
   free = free_cells(kitchen, things)
   if find_route(start, goals, free) is some(route) {
     prove every thing in solid { not thing.is_across(kitchen, route) }
-    prove things.has(:wall) and every kind: Kind { things.has(:unit(kind)) }
-    prove every cell in free { not Thing.wall.is_on(kitchen, cell) }
-    prove every cell in free {
-      every kind: Kind { not Thing.unit(kind).is_on(kitchen, cell) }
-    }
-
-    prove every cell in free {
-      not kitchen.room.is_wall(cell) and every _, unit in kitchen.units { not unit.occupies(cell) }
-    }
-
+    proof free_route_is_safe(kitchen, open, start, goals, route)
     return Walk { route, in_the_way: [] }
   }
 
@@ -101,6 +103,36 @@ pub fn walk(kitchen: Kitchen, open: [Kind], start: Cell, goals: [Cell]) -> Walk 
   prove not is_route(route, start, goals, free)
   prove any i in 1..route.size { not free.has(route[i]) }
   Walk { route, in_the_way: things.filter(thing => thing.is_across(kitchen, route)) }
+}
+
+proof fn free_route_is_safe(
+  kitchen: Kitchen,
+  open: [Kind],
+  start: Cell,
+  goals: [Cell],
+  route: [Cell],
+) {
+  spec solid = solid_things(open)
+  spec free = free_cells(kitchen, solid)
+
+  require is_route(route, start, goals, free)
+
+  claim is_safe_walk(kitchen, open, start, goals, route)
+
+  prove solid.has(:wall) and every kind: Kind { solid.has(:unit(kind)) }
+  prove every kind in open { solid.has(:door(kind)) }
+  prove every cell in free { not Thing.wall.is_on(kitchen, cell) }
+  prove every cell in free {
+    every kind: Kind { not Thing.unit(kind).is_on(kitchen, cell) }
+  }
+
+  prove every cell in free {
+    every kind in open { not Thing.door(kind).is_on(kitchen, cell) }
+  }
+
+  prove every cell in free {
+    not kitchen.room.is_wall(cell) and every _, unit in kitchen.units { not unit.occupies(cell) }
+  }
 }
 
 // Goes round each thing in turn if that's still possible, and so goes through only those that

@@ -69,15 +69,50 @@ pub spec fn is_to_blame(kitchen: Kitchen, start: Cell, step: Step, trouble: Trou
   }
 }
 
+// The cook gets from the start to the station, unless the trouble comes before that.
+spec fn has_right_approach(kitchen: Kitchen, start: Cell, step: Step, scene: Scene) -> Bool {
+  opaque
+
+  if scene.trouble is some(:unfitted(_) | :no_way_to_station(_)) {
+    return scene.approach == [start]
+  }
+
+  standing_place(kitchen, step) is some(place)
+    and is_safe_walk(kitchen, [], start, [place], scene.approach)
+}
+
+// There's an errand for each door in turn, up to any that's out of reach.
+spec fn has_right_errands(kitchen: Kitchen, step: Step, scene: Scene) -> Bool {
+  opaque
+
+  done = scene.errands.size
+  is_complete = match scene.trouble {
+    none => done == step.open.size
+    some(:out_of_reach(kind, _)) => step.open.get(done) == kind
+    else => return done == 0
+  }
+
+  is_complete
+    and standing_place(kitchen, step) is some(place)
+    and are_errands(kitchen, place, step.open, scene.errands)
+}
+
+// Each leads from the station to its own door, and keeps clear of all the doors that are open.
+spec fn are_errands(kitchen: Kitchen, place: Cell, open: [Kind], errands: [List<Cell>]) -> Bool {
+  errands.size <= open.size and every i, errand in errands {
+    is_safe_walk(kitchen, open, place, reaching_cells(kitchen, open[i]), errand)
+  }
+}
+
 pub fn act_out(kitchen: Kitchen, start: Cell, step: Step) -> Scene {
   claim (result.trouble is none) == can_be_done(kitchen, start, step)
   claim if result.trouble is some(trouble) {
     not trouble.things().is_empty() and is_to_blame(kitchen, start, step, trouble)
   }
 
-  // Whatever happens, the cook never jumps, or walks through a wall or a unit.
-  claim is_safe_walk(kitchen, result.approach)
-  claim every errand in result.errands { is_safe_walk(kitchen, errand) }
+  // Whatever happens, the cook never jumps, or walks through a wall, a unit or an open door.
+  claim has_right_approach(kitchen, start, step, result)
+  claim has_right_errands(kitchen, step, result)
 
   unfitted = ([step.station] + step.open).filter(kind => not kitchen.units.has(kind))
   if not unfitted.is_empty() {
@@ -100,18 +135,19 @@ pub fn act_out(kitchen: Kitchen, start: Cell, step: Step) -> Scene {
 }
 
 fn run_errands(kitchen: Kitchen, place: Cell, open: [Kind]) -> (List<List<Cell>>, Trouble?) {
-  claim every errand in result.0 { is_safe_walk(kitchen, errand) }
+  claim are_errands(kitchen, place, open, result.0)
+  claim if result.1 is none { result.0.size == open.size }
   claim (result.1 is none) == every kind in open { can_fetch(kitchen, place, open, kind) }
   claim if result.1 is some(trouble) {
     trouble is :out_of_reach(kind, blocked)
-      and open.has(kind)
+      and open.get(result.0.size) == kind
       and not blocked.in_the_way.is_empty()
       and blocked == walk(kitchen, open, place, reaching_cells(kitchen, kind))
   }
 
   var errands = List<List<Cell>>()
-  for kind in open {
-    invariant every errand in errands { is_safe_walk(kitchen, errand) }
+  for index, kind in open {
+    invariant errands.size == index and are_errands(kitchen, place, open, errands)
 
     errand = walk(kitchen, open, place, reaching_cells(kitchen, kind))
     if not errand.in_the_way.is_empty() { return (errands, :out_of_reach(kind, errand)) }
