@@ -18,6 +18,14 @@ pub type Trouble =
   | out_of_reach(Kind, Walk)
 
 pub fn Trouble.things(self) -> List<Thing> {
+  claim every thing: Thing {
+    result.has(thing) == match self {
+      :unfitted(kinds) => thing is :unit(kind) and kinds.has(kind)
+      :no_way_to_station(blocked) | :out_of_reach(_, blocked) => blocked.in_the_way.has(thing)
+      :bumped(hit) => any bump in hit { bump.against == thing }
+    }
+  }
+
   match self {
     :unfitted(kinds) => kinds.map(kind => Thing.unit(kind))
     :no_way_to_station(blocked) | :out_of_reach(_, blocked) => blocked.in_the_way
@@ -44,28 +52,47 @@ pub spec fn can_be_done(kitchen: Kitchen, start: Cell, step: Step) -> Bool {
 
   place = standing_place(kitchen, step) else return false
   (every kind in step.open { kitchen.units.has(kind) })
-    and can_reach(start, [place], free_cells(kitchen, solid_things([])))
+    and can_approach(kitchen, start, place)
     and bumps(kitchen, step.open, place).is_empty()
     and every kind in step.open { can_fetch(kitchen, place, step.open, kind) }
+}
+
+spec fn can_approach(kitchen: Kitchen, start: Cell, place: Cell) -> Bool {
+  can_reach(start, [place], free_cells(kitchen, solid_things([])))
 }
 
 spec fn can_fetch(kitchen: Kitchen, place: Cell, open: [Kind], kind: Kind) -> Bool {
   can_reach(place, reaching_cells(kitchen, kind), free_cells(kitchen, solid_things(open)))
 }
 
-// The trouble is this step's own, and not some other.
+// The trouble is the first that the cook meets in this step, and leaves out nothing of its kind.
 pub spec fn is_to_blame(kitchen: Kitchen, start: Cell, step: Step, trouble: Trouble) -> Bool {
   opaque
 
-  match (trouble, standing_place(kitchen, step)) {
-    (:unfitted(kinds), _) => every kind in kinds {
-      (kind == step.station or step.open.has(kind)) and not kitchen.units.has(kind)
+  if trouble is :unfitted(kinds) {
+    return every kind: Kind {
+      kinds.has(kind)
+        == ((kind == step.station or step.open.has(kind)) and not kitchen.units.has(kind))
     }
-    (:no_way_to_station(blocked), some(place)) => blocked == walk(kitchen, [], start, [place])
-    (:bumped(hit), some(place)) => hit == bumps(kitchen, step.open, place)
-    (:out_of_reach(kind, blocked), some(place)) => step.open.has(kind)
+  }
+
+  place = standing_place(kitchen, step) else return false
+  (every kind in step.open { kitchen.units.has(kind) }) and match trouble {
+    :unfitted(_) => false
+    :no_way_to_station(blocked) => blocked == walk(kitchen, [], start, [place])
+    :bumped(hit) => can_approach(kitchen, start, place) and hit == bumps(kitchen, step.open, place)
+    :out_of_reach(kind, blocked) => can_approach(kitchen, start, place)
+      and bumps(kitchen, step.open, place).is_empty()
+      and is_first_out_of_reach(kitchen, place, step.open, kind)
       and blocked == walk(kitchen, step.open, place, reaching_cells(kitchen, kind))
-    else => false
+  }
+}
+
+spec fn is_first_out_of_reach(kitchen: Kitchen, place: Cell, open: [Kind], kind: Kind) -> Bool {
+  any i in 0..open.size {
+    open[i] == kind
+      and not can_fetch(kitchen, place, open, kind)
+      and every earlier in 0..i { can_fetch(kitchen, place, open, open[earlier]) }
   }
 }
 
@@ -141,6 +168,7 @@ fn run_errands(kitchen: Kitchen, place: Cell, open: [Kind]) -> (List<List<Cell>>
   claim if result.1 is some(trouble) {
     trouble is :out_of_reach(kind, blocked)
       and open.get(result.0.size) == kind
+      and is_first_out_of_reach(kitchen, place, open, kind)
       and not blocked.in_the_way.is_empty()
       and blocked == walk(kitchen, open, place, reaching_cells(kitchen, kind))
   }
@@ -148,6 +176,7 @@ fn run_errands(kitchen: Kitchen, place: Cell, open: [Kind]) -> (List<List<Cell>>
   var errands = List<List<Cell>>()
   for index, kind in open {
     invariant errands.size == index and are_errands(kitchen, place, open, errands)
+    invariant every earlier in 0..index { can_fetch(kitchen, place, open, open[earlier]) }
 
     errand = walk(kitchen, open, place, reaching_cells(kitchen, kind))
     if not errand.in_the_way.is_empty() { return (errands, :out_of_reach(kind, errand)) }
