@@ -80,6 +80,35 @@ pub spec fn is_safe_walk(
     }
 }
 
+// No other route runs into only some of the things that this one does.
+pub spec fn is_least_blocked(
+  kitchen: Kitchen,
+  solid: [Thing],
+  start: Cell,
+  goals: [Cell],
+  route: [Cell],
+) -> Bool {
+  opaque
+
+  every other: List<Cell> {
+    if is_route(other, start, goals, kitchen.room.cells())
+        and meets_no_more(kitchen, solid, other, route) {
+      meets_no_more(kitchen, solid, route, other)
+    }
+  }
+}
+
+// Whatever the route runs into, the other does too.
+spec fn meets_no_more(kitchen: Kitchen, solid: [Thing], route: [Cell], other: [Cell]) -> Bool {
+  every thing in solid {
+    if misses(kitchen, other, thing) { misses(kitchen, route, thing) }
+  }
+}
+
+spec fn misses(kitchen: Kitchen, route: [Cell], thing: Thing) -> Bool {
+  every i in 1..route.size { not thing.is_on(kitchen, route[i]) }
+}
+
 pub fn walk(kitchen: Kitchen, open: [Kind], start: Cell, goals: [Cell]) -> Walk {
   spec solid = solid_things(open)
   claim if result.in_the_way.is_empty() { is_safe_walk(kitchen, open, start, goals, result.route) }
@@ -90,6 +119,9 @@ pub fn walk(kitchen: Kitchen, open: [Kind], start: Cell, goals: [Cell]) -> Walk 
   claim every thing: Thing {
     result.in_the_way.has(thing) == (solid.has(thing) and thing.is_across(kitchen, result.route))
   }
+
+  // Nothing is named that the cook could have walked round, even with the others moved away.
+  claim is_least_blocked(kitchen, solid, start, goals, result.route)
 
   things = solid_things(open)
   free = free_cells(kitchen, things)
@@ -139,17 +171,77 @@ proof fn free_route_is_safe(
 // would have to move.
 fn least_blocked_route(kitchen: Kitchen, solid: [Thing], start: Cell, goals: [Cell]) -> List<Cell> {
   claim is_route(result, start, goals, kitchen.room.cells())
+  claim is_least_blocked(kitchen, solid, start, goals, result)
 
   var route = find_route(start, goals, kitchen.room.cells()) else panic("the goal is off the plan")
   var avoided = List<Thing>()
-  for thing in solid {
-    if find_route(start, goals, free_cells(kitchen, copy avoided + [thing])) is some(way_round) {
+  for index, thing in solid {
+    invariant is_route(route, start, goals, kitchen.room.cells())
+    invariant avoids(kitchen, route, avoided) and every it in avoided { solid.has(it) }
+    invariant every done in solid[..index] {
+      avoided.has(done) or is_unavoidable(kitchen, done, start, goals, avoided)
+    }
+
+    if route_round(kitchen, copy avoided + [thing], start, goals) is some(way_round) {
       avoided.push(thing)
       route = way_round
+    } else {
+      prove is_unavoidable(kitchen, thing, start, goals, avoided)
     }
   }
 
+  // These steps keep the proof quick.
+  prove every thing in solid {
+    misses(kitchen, route, thing) or is_unavoidable(kitchen, thing, start, goals, avoided)
+  }
+
+  prove every other: List<Cell> {
+    if meets_no_more(kitchen, solid, other, route) { avoids(kitchen, other, avoided) }
+  }
+
   route
+}
+
+// A route that keeps clear of these things, and may go through any others.
+fn route_round(kitchen: Kitchen, things: [Thing], start: Cell, goals: [Cell]) -> List<Cell>? {
+  spec cells = kitchen.room.cells()
+  claim if result is some(route) {
+    is_route(route, start, goals, cells) and avoids(kitchen, route, things)
+  }
+
+  claim if result is none {
+    every route: List<Cell> {
+      if is_route(route, start, goals, cells) { not avoids(kitchen, route, things) }
+    }
+  }
+
+  free = free_cells(kitchen, things)
+  prove every route: List<Cell> {
+    if is_route(route, start, goals, cells) and avoids(kitchen, route, things) {
+      is_route(route, start, goals, free)
+    }
+  }
+
+  find_route(start, goals, free)
+}
+
+spec fn avoids(kitchen: Kitchen, route: [Cell], things: [Thing]) -> Bool {
+  every thing in things { misses(kitchen, route, thing) }
+}
+
+// Every route that keeps clear of what's avoided runs into the thing.
+spec fn is_unavoidable(
+  kitchen: Kitchen,
+  thing: Thing,
+  start: Cell,
+  goals: [Cell],
+  avoided: [Thing],
+) -> Bool {
+  every route: List<Cell> {
+    if is_route(route, start, goals, kitchen.room.cells()) and avoids(kitchen, route, avoided) {
+      not misses(kitchen, route, thing)
+    }
+  }
 }
 
 pub data Bump { door: Kind, against: Thing }
