@@ -55,6 +55,16 @@ test "an open drawer can cut the cook off from another door" {
   expect failure_of(units, [opening([:drawers, :fridge])]) == (0, [Thing.door(:drawers)])
 }
 
+test "a drawer is reached from its end or from either side, if that's all that's free" {
+  drawers = at(:drawers, 3, 1)
+  (left, right, end) = (at(:cat, 2, 2), at(:worktop, 4, 2), at(:oven, 3, 3))
+  (x, y, others) = each((3, 3, [left, right]), (2, 2, [right, end]), (4, 2, [left, end]))
+  kitchen = fitted(plan, [at(:hob, 1, 1), drawers] + others)
+  dinner = cook(kitchen, [opening([:drawers])])
+  expect dinner.failure is none and dinner.scenes[0].errands[0].last() == Cell { x, y }
+  expect failure_of([at(:hob, 1, 1), drawers, left, right, end], [opening([:drawers])]) is not none
+}
+
 test "paces count the way in, and each errand there and back" {
   kitchen = fitted(plan, [hob, at(:oven, 2, 1), at(:drawers, 5, 1)])
 

@@ -3,6 +3,7 @@
 // A hinged door opens to 135 degrees, so its arc crosses the cells in front of it and reaches round
 // to the hinge's side. A sliding one comes straight out by one cell.
 import ./grid { Cell, Direction, clockwise }
+import ./route { are_neighbours }
 import ./unit { Door, Unit, Width }
 
 pub const cell_size = 60  // In centimetres.
@@ -78,6 +79,13 @@ pub fn Swing.swept_cells(self) -> List<Cell> {
     }
   }
 
+  // Nor is a cell listed that the door misses. It sweeps at least one corner of each.
+  claim every cell in result {
+    any x in [0, cell_size - 1] {
+      any y in [0, cell_size - 1] { @sweeps(cell, x, y) }
+    }
+  }
+
   match (@door, @width) {
     (:hinged, 1) => @cells_at([(0, 0), (-1, 0)])
     (:hinged, _) => @cells_at([(0, 0), (1, 0), (0, 1), (1, 1), (-1, 0), (-1, 1), (-2, 1)])
@@ -102,6 +110,21 @@ pub fn Swing.reaching_cells(self) -> List<Cell> {
     (:hinged, _) => @cells_at([(0, 0), (1, 0)])
     (:sliding, 1) => @cells_at([(0, 1), (-1, 0), (1, 0)])
     (:sliding, _) => @cells_at([(0, 1), (1, 1), (-1, 0), (2, 0)])
+  }
+}
+
+// This is the rule as the help gives it. A hinged door is reached from the front of its unit, and
+// anything that slides out from its end or its side.
+pub proof fn is_reached_as_the_help_says(unit: Unit, cell: Cell) {
+  spec (first, second) = (unit.corner.moved(unit.facing), unit.far_end().moved(unit.facing))
+  spec is_in_front = cell == first or cell == second
+  claim if swing_of(unit) is some(swing) and swing.reaching_cells() returns cells {
+    cells.has(cell) == match swing.door {
+      :hinged => is_in_front
+      :sliding => (are_neighbours(cell, first) or are_neighbours(cell, second))
+        and not is_in_front
+        and not unit.occupies(cell)
+    }
   }
 }
 
