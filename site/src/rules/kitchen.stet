@@ -39,6 +39,8 @@ pub fn Kitchen.put(edit self, unit: Unit) -> ignorable Bool {
     kind == unit.kind or @units.get(kind) == (old @units).get(kind)
   }
 
+  claim @room == old @room
+
   if not @has_room_for(unit) { return false }
   @units[unit.kind] = unit
   true
@@ -49,6 +51,8 @@ pub fn Kitchen.remove(edit self, kind: Kind) {
   claim every other: Kind {
     other == kind or @units.get(other) == (old @units).get(other)
   }
+
+  claim @room == old @room
 
   _ = @units.swap_remove(kind)
 }

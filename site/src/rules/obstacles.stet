@@ -308,6 +308,28 @@ pub fn bumps(kitchen: Kitchen, open: [Kind], cook: Cell) -> List<Bump> {
   found
 }
 
+// The report tells a clash only once, so it would be lost if only one of the doors had it.
+pub proof fn clashes_are_mutual(kitchen: Kitchen, one: Kind, other: Kind) {
+  claim if hits(kitchen, one, :door(other)) returns true
+      and hits(kitchen, other, :door(one)) returns is_hit {
+    is_hit
+  }
+
+  if door_of(kitchen, one) is some(first) and door_of(kitchen, other) is some(second) {
+    prove every cell: Cell {
+      if second.misses_in(first, cell) { first.misses_in(second, cell) }
+    }
+  }
+}
+
+// The cook comes back to the station from each errand, so a door that would rest there is a bump.
+pub proof fn no_door_rests_on_the_cook(kitchen: Kitchen, door: Kind, cook: Cell) {
+  claim if Thing.door(door).is_on(kitchen, cook) returns true
+      and hits(kitchen, door, :cook(cook)) returns is_hit {
+    is_hit
+  }
+}
+
 fn bumps_of(kitchen: Kitchen, door: Kind, things: [Thing]) -> List<Bump> {
   claim every bump: Bump {
     result.has(bump)

@@ -95,6 +95,12 @@ pub fn Swing.swept_cells(self) -> List<Cell> {
 
 // The cells that the door stands across once it's open, where nobody can walk.
 pub fn Swing.resting_cells(self) -> List<Cell> {
+  claim every cell in result {
+    any x in [0, cell_size - 1] {
+      any y in [0, cell_size - 1] { @sweeps(cell, x, y) }
+    }
+  }
+
   match (@door, @width) {
     (:hinged, 1) => @cells_at([(-1, 0)])
     (:hinged, _) => @cells_at([(-1, 0), (-2, 1)])
@@ -130,12 +136,15 @@ pub proof fn is_reached_as_the_help_says(unit: Unit, cell: Cell) {
 
 fn Swing.shared_spot_in(self, other: Swing, cell: Cell) -> Spot? {
   claim if result is some(spot) { @covers(spot) and other.covers(spot) }
-  claim if result is none { @misses_in(other, cell) }
+  claim (result is none) == @misses_in(other, cell)
 
   for x in 0..cell_size {
     for y in 0..cell_size {
       spot = spot_in(cell, x, y)
-      if @covers(spot) and other.covers(spot) { return spot }
+      if @covers(spot) and other.covers(spot) {
+        prove @sweeps(cell, x, y) and other.sweeps(cell, x, y)
+        return spot
+      }
     }
   }
 
@@ -145,9 +154,7 @@ fn Swing.shared_spot_in(self, other: Swing, cell: Cell) -> Spot? {
 // A spot that both doors sweep. Two arcs can share a cell and still miss each other.
 pub fn Swing.shared_spot(self, other: Swing) -> Spot? {
   claim if result is some(spot) { @covers(spot) and other.covers(spot) }
-  claim if result is none {
-    every cell: Cell { @misses_in(other, cell) }
-  }
+  claim (result is none) == every cell: Cell { @misses_in(other, cell) }
 
   mine = @swept_cells()
   theirs = other.swept_cells()

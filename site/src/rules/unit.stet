@@ -43,7 +43,15 @@ pub fn Unit.lengthwise(self) -> Direction {
 // This is the corner again, unless the unit is wide.
 pub fn Unit.far_end(self) -> Cell { @corner.moved(@lengthwise(), @kind.width - 1) }
 
-pub fn Unit.occupies(self, cell: Cell) -> Bool { cell == @corner or cell == @far_end() }
+pub fn Unit.occupies(self, cell: Cell) -> Bool {
+  // The kitchen's claims rest on this, so it's spelled out again in plain coordinates.
+  claim result == match @facing {
+    :north | :south => cell.y == @corner.y and 0 <= cell.x - @corner.x < @kind.width
+    :east | :west => cell.x == @corner.x and 0 <= cell.y - @corner.y < @kind.width
+  }
+
+  cell == @corner or cell == @far_end()
+}
 
 pub fn Unit.cells(self) -> List<Cell> {
   claim every cell: Cell { result.has(cell) == @occupies(cell) }
