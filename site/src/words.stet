@@ -28,7 +28,12 @@ fn name_of(thing: Thing) -> Text {
   }
 }
 
-fn names_of(things: [Thing]) -> Text { listed(things.map(name_of)) }
+// The back door and its gap in the wall go by one name, which is only said once.
+fn names_of(things: [Thing]) -> Text {
+  var names = List<Text>()
+  for thing in things { names.push_unique(name_of(thing)) }
+  listed(names)
+}
 
 // Says what went wrong in a step, and names each thing that's to blame.
 pub fn explain(step: Step, trouble: Trouble) -> List<Text> {
