@@ -1,8 +1,23 @@
 // What the page tests have in common.
-import test_tabs { BrowserTab, css, wait }
-import ./rules/unit { Kind }
+import json
+import test_tabs { BrowserTab, css, open_blank_tab, wait }
+import ./menu { Dish }
+import ./rules/unit { Kind, Unit }
 
 pub const board = "#board"
+
+// Opens the page with this in the browser's storage.
+pub fn open_with(saved: Str) -> BrowserTab {
+  tab = open_blank_tab()
+  tab.store(:local, "every-door", saved)
+  tab.visit("/")
+  tab
+}
+
+pub fn open_kitchen(dish: Dish, units: List<Unit>) -> BrowserTab {
+  name = json.encode(dish)
+  open_with("\{\"latest\":{name},\"layouts\":[[{name},{json.encode(units)}]]}")
+}
 
 pub fn piece(kind: Kind) -> Text { css("#unit-{kind.name}") }
 

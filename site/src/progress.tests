@@ -1,15 +1,8 @@
-import test_tabs { BrowserTab, css, open_blank_tab, open_tab, wait }
-import ./helpers { choose, cook_quickly, fit_first_kitchen, piece, place_of }
+import test_tabs { css, open_tab, wait }
+import ./helpers { choose, cook_quickly, fit_first_kitchen, open_with, piece, place_of }
 import ./rules/helpers as layouts
 
 with test_tabs
-
-fn open_with(saved: Str) -> BrowserTab {
-  tab = open_blank_tab()
-  tab.store(:local, "every-door", saved)
-  tab.visit("/")
-  tab
-}
 
 test "each kitchen is kept as it was left, through a change of dinner and a reload" {
   tab = open_tab("/")

@@ -2,7 +2,6 @@
 import ./game
 import ./progress
 import ./rules/dinner { Dinner, cook }
-import ./rules/obstacles { Thing }
 import ./rules/unit { Kind }
 import ./show/director { film_of, opening_frame }
 import ./show/projector
@@ -36,6 +35,5 @@ pub fn clear_up() {
 
 pub fn is_blamed(kind: Kind) -> Bool {
   trouble = @outcome?.failure?.trouble else return false
-  if trouble is :bumped(bumps) and bumps.any(bump => bump.door == kind) { return true }
-  trouble.things().any(thing => thing == Thing.unit(kind) or thing == Thing.door(kind))
+  trouble.involves(kind)
 }

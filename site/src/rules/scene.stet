@@ -33,6 +33,17 @@ pub fn Trouble.things(self) -> List<Thing> {
   }
 }
 
+// The unit is in the way, open or shut, or it's one whose door hits something.
+pub fn Trouble.involves(self, kind: Kind) -> Bool {
+  claim result
+    == (@things().has(:unit(kind))
+      or @things().has(:door(kind))
+      or (self is :bumped(hit) and any bump in hit { bump.door == kind }))
+
+  if self is :bumped(hit) and hit.any(bump => bump.door == kind) { return true }
+  @things().any(thing => thing == Thing.unit(kind) or thing == Thing.door(kind))
+}
+
 // The walks that the cook finishes. `errands` has one for each of the step's doors, in order, and
 // stops short if there's trouble.
 pub data Scene { approach: List<Cell>, errands: List<List<Cell>> = [], trouble: Trouble? = none }

@@ -1,0 +1,62 @@
+// What the page says of a failed dinner, and which units it outlines.
+import test_tabs { BrowserTab, css }
+import ./helpers { cook_quickly, open_kitchen }
+import ./menu { Dish }
+import ./rules/helpers as layouts { at }
+import ./rules/unit { Kind, Unit }
+
+with test_tabs
+
+// The chef's kitchen, with these units in place of the chef's own.
+fn open_changed(dish: Dish, changed: [Unit]) -> BrowserTab {
+  kept = dish.puzzle().answer.filter(unit => not changed.any(other => other.kind == unit.kind))
+  open_kitchen(dish, kept + changed)
+}
+
+fn outlined(tab: BrowserTab) -> List<Kind> {
+  Kind.all.filter(kind => tab.count(css("#unit-{kind.name}.blamed")) == 1)
+}
+
+test "every door that hits something has its sentence and its outline" {
+  tab = open_changed(:feast, [
+    at(:hob, 5, 3),
+    at(:fridge, 6, 5, facing: :west),
+    at(:oven, 2, 4, facing: :north, hinge: :right),
+    at(:drawers, 1, 2, facing: :east),
+  ])
+  expect cook_quickly(tab)
+    == "Stopped at step 4: Serve everything, now / The larder door hits the top drawer. The fridge door hits the cook. The oven door hits the larder door."
+  expect outlined(tab) == [Kind.fridge, :oven, :larder, :drawers]
+}
+
+test "a door that hits many things names and outlines them all" {
+  tab = open_changed(:feast, [
+    at(:larder, 2, 3, facing: :north),
+    at(:oven, 3, 1),
+    at(:drawers, 4, 1),
+  ])
+  expect cook_quickly(tab)
+    == "Stopped at step 1: Wash a mountain of greens / The larder door hits the cat, the drawers and the oven."
+  expect outlined(tab) == [Kind.oven, :larder, :drawers, :cat]
+}
+
+test "an open door that blocks the cook's walk is outlined, and the door beyond it isn't" {
+  tab = open_changed(:soup, [at(:cupboard, 3, 2, facing: :east, hinge: :right)])
+  expect cook_quickly(tab)
+    == "Stopped at step 3: Season, stir and taste / The cook can't get to the open cupboard. In the way: the top drawer."
+  expect outlined(tab) == [Kind.drawers]
+}
+
+test "a unit and an open door that block one walk are both outlined" {
+  tab = open_changed(:alaska, [at(:oven, 4, 2), at(:cupboard, 2, 2, facing: :north)])
+  expect cook_quickly(tab)
+    == "Stopped at step 1: Whip the meringue / The cook can't get to the open cupboard. In the way: the oven and the cupboard door."
+  expect outlined(tab) == [Kind.oven, :cupboard]
+}
+
+test "all that a step lacks is named and outlined, and nothing that's only needed later" {
+  tab = open_kitchen(:alaska, [])
+  expect cook_quickly(tab)
+    == "Stopped at step 1: Whip the meringue / Still waiting to be fitted: the worktop, the fridge and the cupboard."
+  expect outlined(tab) == [Kind.fridge, :cupboard, :worktop]
+}
