@@ -2,7 +2,9 @@ import ../menu { Dish }
 import ../picture/layout { cell_at }
 import ../rules/dinner { cook }
 import ../rules/grid { Direction }
-import ../rules/helpers { at, fitted }
+import ../rules/helpers { at, fitted, near_misses }
+import ../rules/obstacles { door_of }
+import ../rules/swing { Spot }
 import ../rules/unit { Side, Unit }
 
 const plan = """
@@ -17,10 +19,20 @@ const plan = """
 // The cook stands at (3, 3) to use it.
 const hob = at(:hob, 3, 4, facing: :north)
 
-fn ending(units: [Unit], open: [Kind]) -> Frame {
+fn filmed(units: [Unit], open: [Kind]) -> Film {
   kitchen = fitted(plan, units)
   steps = [Step { words: "", station: :hob, open }]
-  film_of(kitchen, steps, cook(kitchen, steps)).last()
+  film_of(kitchen, steps, cook(kitchen, steps))
+}
+
+fn ending(units: [Unit], open: [Kind]) -> Frame { filmed(units, open).last() }
+
+// The cells that the cook is seen in, in order. It looks twice in each pace.
+fn track_of(reel: Film) -> List<Cell> {
+  looks = (reel.seconds() / 0.08).ceil().to_int_clamped()
+  var track = List.filled_by(looks + 1, i => cell_at(reel.frame_at(F64(i) * 0.08).cook))
+  track.dedup()
+  track
 }
 
 fn is_struck_at(frame: Frame, x: F64, y: F64) -> Bool {
@@ -55,6 +67,81 @@ test "of several bumps, the first to happen stops every door" {
 test "the cook walks up to what's in the way" {
   frame = ending([at(:hob, 1, 1), at(:cat, 1, 2)], [])
   expect cell_at(frame.cook) == Cell { x: 1, y: 3 } and is_struck_at(frame, 90.0, 177.0)
+}
+
+test "the cook sets off for a door that's out of reach, and walks up to what's in the way" {
+  reel = filmed(
+    [
+      at(:hob, 1, 1),
+      at(:drawers, 3, 1),
+      at(:sink, 3, 3, facing: :west),
+      at(:fridge, 5, 4, facing: :north, hinge: :right),
+    ],
+    [:fridge, :drawers],
+  )
+  expect track_of(reel).map(cell => (cell.x, cell.y)) == [(1, 5), (1, 4), (1, 3), (1, 2), (2, 2)]
+  expect is_struck_at(reel.last(), 183.0, 150.0) and reel.last().activity == :dazed
+  expect reel.last().openness(:fridge) == 1.0 and reel.last().openness(:drawers) == 1.0
+}
+
+// The cook sets off unless there's nowhere to stand.
+fn blocked_walk(kitchen: Kitchen, dinner: Dinner) -> Walk? {
+  match try dinner.failure?.trouble {
+    :no_way_to_station(blocked) if not kitchen.room.is_wall(try blocked.route.last()) => blocked
+    :out_of_reach(_, blocked) => blocked
+    else => none
+  }
+}
+
+fn is_on_any(kitchen: Kitchen, things: [Thing], cell: Cell) -> Bool {
+  things.any(thing => thing.is_on(kitchen, cell))
+}
+
+// The cells that the rules send the cook through, as far as the first that's blocked.
+fn planned_track(kitchen: Kitchen, dinner: Dinner) -> List<Cell> {
+  var track = List<Cell>()
+  for scene in dinner.scenes {
+    track.extend(scene.approach)
+    for errand in scene.errands { track.extend(errand + errand.reversed()) }
+  }
+
+  if blocked_walk(kitchen, dinner) is some(blocked) {
+    for cell in blocked.route[1..] {
+      if is_on_any(kitchen, blocked.in_the_way, cell) { break }
+      track.push(cell)
+    }
+  }
+
+  track.dedup()
+  track
+}
+
+test "the film of each near miss follows the cook's route, and ends on something that's blamed" {
+  puzzle = Dish.all[each(0..Dish.all.size)].puzzle()
+  for kitchen in near_misses(puzzle) {
+    dinner = cook(kitchen, puzzle.steps)
+    reel = film_of(kitchen, puzzle.steps, dinner)
+    expect track_of(reel) == planned_track(kitchen, dinner)
+
+    last = reel.last()
+    failure = dinner.failure else continue
+    expect last.step == failure.step and (last.impact is none) == (failure.trouble is :unfitted(_))
+    impact = last.impact else continue
+    if failure.trouble is :bumped(bumps) {
+      expect bumps.any(bump => is_touching(kitchen, bump, impact))
+    } else if blocked_walk(kitchen, dinner) is some(blocked) {
+      expect is_on_any(kitchen, blocked.in_the_way, cell_at(impact))
+      expect (impact - last.cook).length() < 35.0
+    }
+  }
+}
+
+fn is_touching(kitchen: Kitchen, bump: Bump, point: Point) -> Bool {
+  spot = Spot { x: point.x.floor().to_int_clamped(), y: point.y.floor().to_int_clamped() }
+  door_of(kitchen, bump.door) is some(door) and door.covers(spot) and match bump.against {
+    :door(kind) => door_of(kitchen, kind) is some(other) and other.covers(spot)
+    else => bump.against.is_on(kitchen, cell_at(point))
+  }
 }
 
 type Place = Int where 0 <= it < 60
