@@ -1,5 +1,8 @@
 import ./rules/dinner { cook }
 import ./rules/helpers { at }
+import ./rules/room { Room }
+import ./rules/route { find_route }
+import ./rules/unit { Unit }
 
 test "every dinner can be served, and none is served to begin with" {
   for dish in Dish.all {
@@ -8,6 +11,14 @@ test "every dinner can be served, and none is served to begin with" {
     expect puzzle.answer.all(unit => kitchen.units.get(unit.kind) == unit)
     expect cook(kitchen, puzzle.steps).failure is none
     expect cook(puzzle.kitchen_with([]), puzzle.steps).failure is not none
+  }
+}
+
+// If some floor were walled off, a station there would be said to face the wall.
+test "each room's floor can all be reached from its doorway" {
+  for dish in Dish.all {
+    room = Room.from_plan(dish.puzzle().plan)
+    expect room.floor.all(cell => find_route(room.doorway, [cell], room.floor) is not none)
   }
 }
 
@@ -29,6 +40,26 @@ test "a fixed unit can be flipped but not moved, and nothing else can be smuggle
   kitchen =
     puzzle.kitchen_with([at(:worktop, 5, 1), at(:fridge, 1, 1, hinge: :right), at(:hob, 2, 2)])
   expect kitchen.units.values() == [at(:fridge, 1, 1, hinge: :right), at(:worktop, 3, 1)]
+}
+
+test "whatever was saved, and after any hints, each fixed unit is in its place" (
+  dish: Dish,
+  saved: List<Unit>,
+  hints: u8,
+) {
+  puzzle = dish.puzzle()
+  floor = Room.from_plan(puzzle.plan).floor
+  on_the_floor =
+    saved.map(unit => Unit { ..unit, corner: floor[Int(unit.corner.x).floor_mod(floor.size)] })
+  var kitchen = puzzle.kitchen_with(on_the_floor + saved)
+  for _ in 0..hints % 4 {
+    if puzzle.next_hint(kitchen) is some(hint) { kitchen = puzzle.with_hint(kitchen, hint) }
+  }
+
+  for chefs in puzzle.answer.filter(unit => puzzle.fixed.has(unit.kind)) {
+    unit = kitchen.units[chefs.kind]
+    expect unit.corner == chefs.corner and unit.facing == chefs.facing
+  }
 }
 
 test "from any kitchen, a hint for each unit leads to a dinner that's served" (

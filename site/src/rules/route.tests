@@ -27,7 +27,7 @@ test "the cook can't pass through a wall or between two corners" {
 
 // Each bit says whether one cell of a four by four floor is free. The model lowers each cell's
 // distance until it settles.
-test "a route is as short as a plain model says" (bits: u16) {
+test "a route is as short as a plain model says" (bits: u16, goal_bits: u16) {
   cells = List.filled_by(16, i => Cell { x: i % 4, y: i / 4 })
   free = cells.filter(cell => ((Int(bits) >> (cell.y * 4 + cell.x)) & 1) == 0)
   var distances = List.filled_by(16, i => if i == 0 { 0 } else { 99 })
@@ -44,4 +44,9 @@ test "a route is as short as a plain model says" (bits: u16) {
   for i, goal in cells {
     expect (find_route(cells[0], [goal], free).map(route => route.size - 1) else 99) == distances[i]
   }
+
+  // With several goals, it leads to the nearest.
+  goals = cells.filter(cell => ((Int(goal_bits) >> (cell.y * 4 + cell.x)) & 1) == 1)
+  nearest = goals.map(goal => distances[goal.y * 4 + goal.x]).min() else 99
+  expect (find_route(cells[0], goals, free).map(route => route.size - 1) else 99) == nearest
 }
