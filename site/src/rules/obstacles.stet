@@ -215,14 +215,7 @@ fn route_round(kitchen: Kitchen, things: [Thing], start: Cell, goals: [Cell]) ->
     }
   }
 
-  free = free_cells(kitchen, things)
-  prove every route: List<Cell> {
-    if is_route(route, start, goals, cells) and avoids(kitchen, route, things) {
-      is_route(route, start, goals, free)
-    }
-  }
-
-  find_route(start, goals, free)
+  find_route(start, goals, free_cells(kitchen, things))
 }
 
 spec fn avoids(kitchen: Kitchen, route: [Cell], things: [Thing]) -> Bool {
@@ -313,12 +306,6 @@ pub proof fn clashes_are_mutual(kitchen: Kitchen, one: Kind, other: Kind) {
   claim if hits(kitchen, one, :door(other)) returns true
       and hits(kitchen, other, :door(one)) returns is_hit {
     is_hit
-  }
-
-  if door_of(kitchen, one) is some(first) and door_of(kitchen, other) is some(second) {
-    prove every cell: Cell {
-      if second.misses_in(first, cell) { first.misses_in(second, cell) }
-    }
   }
 }
 
