@@ -37,4 +37,9 @@ pub fn Room.from_plan(plan: Str) -> Room {
 
 pub fn Room.is_wall(self, cell: Cell) -> Bool { cell != @doorway and not @floor.has(cell) }
 
-pub fn Room.cells(self) -> List<Cell> { @floor + @walls + [@doorway] }
+pub fn Room.cells(self) -> List<Cell> {
+  // Routes are sought among these, so none that the cook could stand on may be left out.
+  claim every cell: Cell { result.has(cell) == (not @is_wall(cell) or @walls.has(cell)) }
+
+  @floor + @walls + [@doorway]
+}
