@@ -57,6 +57,15 @@ test "two tabs keep each other's kitchens" {
   expect place_of(second, :cupboard).starts_with("row 1, column 4")
 }
 
+test "a move in one tab doesn't wipe out what another has fitted for the same dinner" {
+  (first, second) = (open_tab("/"), open_tab("/"))
+  first.press_in(piece(:cupboard), "enter")
+  second.press_in(piece(:fridge), "f")
+  first.reload()
+  expect place_of(first, :cupboard).starts_with("row 1, column 2")
+  expect place_of(first, :fridge).ends_with("hinge on the right")
+}
+
 test "a saved unit that doesn't fit goes back to the tray, and damaged text is ignored" {
   overlapping = json.encode(Saved {
     layouts: Map.of([Dish.toast], dish => (dish, [layouts.at(:cupboard, 3, 1)])),
