@@ -1,6 +1,7 @@
-import test_tabs { css, open_tab, wait }
+import test_tabs { BrowserTab, css, open_tab, wait }
 import ./helpers { choose, cook_quickly, fit_first_kitchen, open_with, piece, place_of }
 import ./rules/helpers as layouts
+import ./rules/unit { Kind }
 
 with test_tabs
 
@@ -64,6 +65,59 @@ test "a move in one tab doesn't wipe out what another has fitted for the same di
   first.reload()
   expect place_of(first, :cupboard).starts_with("row 1, column 2")
   expect place_of(first, :fridge).ends_with("hinge on the right")
+}
+
+type Deed = fit | flip | send_back | hint | undo | redo | start_over | cook | swap_dinner | reload
+data Turn { is_second: Bool, deed: Deed }
+type Turns = List<Turn> where it.size <= 12
+
+fn perform(tab: BrowserTab, deed: Deed) {
+  is_toast = dinner_in(tab) == "Midnight Toast"
+  delivered = piece(if is_toast { :cupboard } else { :oven })
+  match deed {
+    :fit => tab.press_in(delivered, "enter")
+    :flip => tab.press_in(piece(:fridge), "f")
+    :send_back => tab.press_in(delivered, "backspace")
+    :hint => if tab.is_enabled("Hint") { tab.click("Hint") }
+    :undo => tab.press("ctrl+z")
+    :redo => tab.press("ctrl+shift+z")
+    :start_over => if tab.is_enabled("Start over") { tab.click("Start over") }
+    :cook => _ = cook_quickly(tab)
+    :swap_dinner => choose(tab, if is_toast { 2 } else { 1 })
+    :reload => tab.reload()
+  }
+}
+
+fn dinner_in(tab: BrowserTab) -> Text { tab.texts(css("h2"))[0] }
+
+fn kitchen_in(tab: BrowserTab) -> List<Text> {
+  Kind.all.filter(kind => tab.count(piece(kind)) == 1).map(kind => place_of(tab, kind))
+}
+
+// These are only right for the kitchen that they came from.
+fn undo_redo_and_report(tab: BrowserTab) -> (Bool, Bool, Bool) {
+  (tab.is_enabled("Undo"), tab.is_enabled("Redo"), tab.count(css(".report")) > 0)
+}
+
+test "whatever two tabs do, each dinner has one kitchen, as it was last changed" (turns: Turns) {
+  set_time_limit(120s)
+  tabs = [open_tab("/"), open_tab("/")]
+  var kitchens = Map<Text, List<Text>>()
+  for turn in turns {
+    (tab, other) = if turn.is_second { (tabs[1], tabs[0]) } else { (tabs[0], tabs[1]) }
+    (others_kitchen, others_extras) = (kitchen_in(other), undo_redo_and_report(other))
+    perform(tab, turn.deed)
+    if turn.deed is not :cook | :swap_dinner | :reload {
+      kitchens[dinner_in(tab)] = kitchen_in(tab)
+    }
+
+    for it in tabs {
+      if kitchens.get(dinner_in(it)) is some(latest) { expect kitchen_in(it) == latest }
+    }
+
+    expect undo_redo_and_report(other)
+      == if kitchen_in(other) == others_kitchen { others_extras } else { (false, false, false) }
+  }
 }
 
 test "a saved unit that doesn't fit goes back to the tray, and damaged text is ignored" {
