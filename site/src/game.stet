@@ -37,6 +37,16 @@ pub fn open(chosen: Dish) {
   service.clear_up()
 }
 
+// Takes up another tab's changes to this kitchen. Undo would wipe them out, so it starts afresh.
+pub fn catch_up() {
+  saved = @puzzle.kitchen_with(progress.layout_of(@dish))
+  if saved == @kitchen { return }
+  @kitchen = saved
+  @history.clear()
+  @refusal = none
+  service.clear_up()
+}
+
 pub fn select(kind: Kind?) {
   @selected = kind
   @refusal = none

@@ -1,6 +1,7 @@
 // What the browser remembers: each kitchen as it was left, and the fewest paces for each dinner.
 import json { Json }
 import storage
+import ./game
 import ./menu { Dish }
 import ./rules/unit { Unit }
 
@@ -12,7 +13,7 @@ data Saved {
 
 Saved is Json
 
-live store = storage.slot("every-door", Saved {})
+live store = storage.slot("every-door", Saved {}, on.outside_change: game.catch_up())
 
 pub type Medal = unserved | served | starred
 

@@ -129,6 +129,14 @@ test "a saved unit that doesn't fit goes back to the tray, and damaged text is i
   expect place_of(tab, :cupboard) == "in the delivery"
 }
 
+test "a kitchen that couldn't be saved outlasts another tab's save" {
+  tab = open_tab("/")
+  tab.set_storage_full(true)
+  fit_first_kitchen(tab)
+  tab.store(:local, "every-door", `{"latest":"souffle"}`)
+  expect place_of(tab, :cupboard).starts_with("row 1, column 4") and tab.is_enabled("Undo")
+}
+
 test "the game can be played while the storage is full" {
   tab = open_tab("/")
   tab.set_storage_full(true)
