@@ -1,5 +1,5 @@
 import test_tabs { BrowserTab, becomes_true, css, open_blank_tab, open_tab, wait }
-import ./helpers { choose, drag_to, fit_first_kitchen, take_every_hint }
+import ./helpers { choose, cook_quickly, drag_to, fit_first_kitchen, piece, take_every_hint }
 
 with test_tabs
 
@@ -73,4 +73,30 @@ test "pointing at a step, or pinning it, shows just the floor that it needs" {
   tab.click(css("li:nth-child(2) .step"))
   tab.hover(css("h1"))
   expect emphasis(tab) == ["plain", "plain", "plain"]
+}
+
+test "pointing at a step shows its floor after a failed dinner too" {
+  tab = open_tab("/")
+  tab.press_in(piece(:cupboard), "enter")
+  expect cook_quickly(tab).starts_with("Stopped at step 2")
+  expect emphasis(tab) == ["lit", "dimmed", "lit"]
+  tab.hover(css("li:nth-child(1) .step"))
+  expect emphasis(tab) == ["lit", "lit", "dimmed"]
+  tab.hover(css("h1"))
+  expect emphasis(tab) == ["lit", "dimmed", "lit"]
+}
+
+test "pressing a step leaves the report, its outlines and the way to the next dinner" {
+  tab = open_tab("/")
+  fit_first_kitchen(tab)
+  tab.press("f")
+  expect cook_quickly(tab).starts_with("Stopped at step 2")
+  tab.press_in(css("li:nth-child(1) .step"), "enter")
+  expect emphasis(tab) == ["lit", "lit", "dimmed"]
+  expect tab.is_visible("The fridge door hits the wall.") and tab.count(css(".blamed")) == 1
+
+  tab.press_in(piece(:fridge), "f")
+  _ = cook_quickly(tab)
+  tab.press_in(css("li:nth-child(2) .step"), "enter")
+  expect tab.is_visible("Next dinner")
 }
