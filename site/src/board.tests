@@ -1,5 +1,6 @@
 import test_tabs { BrowserTab, becomes_true, css, open_blank_tab, open_tab, wait }
 import ./helpers { choose, cook_quickly, drag_to, fit_first_kitchen, piece, take_every_hint }
+import ./rules/unit { Kind }
 
 with test_tabs
 
@@ -99,4 +100,44 @@ test "pressing a step leaves the report, its outlines and the way to the next di
   _ = cook_quickly(tab)
   tab.press_in(css("li:nth-child(2) .step"), "enter")
   expect tab.is_visible("Next dinner")
+}
+
+type Look = point | click | press_enter
+
+// What a dinner leaves on the page.
+fn aftermath(tab: BrowserTab) -> (List<Text>, List<Text>, Int) {
+  (
+    tab.texts(css(".report, .verdict-buttons")),
+    [1, 2].map(n => tab.attribute(css("li:nth-child({n}) .step"), "data-progress") else ""),
+    tab.count(css(".blamed, #impact, .servings")),
+  )
+}
+
+test "however dinner ended, each way of looking at a step shows its floor and changes nothing else" {
+  floors: List<List<Text>> = [["lit", "lit", "dimmed"], ["lit", "dimmed", "lit"]]
+  (wrongly_hung, blocked) = each((none, none), (some(Kind.cupboard), some(0)), (:fridge, 1))
+  (look, step) = (Look.all[each(0..3)], each(0..2))
+  tab = open_tab("/")
+  fit_first_kitchen(tab)
+  if wrongly_hung is some(kind) { tab.press_in(piece(kind), "f") }
+
+  // A step that was pinned earlier mustn't hide the one that's blocked.
+  if blocked is some(index) and each(false, true) {
+    tab.press_in(css("li:nth-child({2 - index}) .step"), "enter")
+  }
+
+  _ = cook_quickly(tab)
+  expect emphasis(tab)
+    == if blocked is some(index) { floors[index] } else { ["plain", "plain", "plain"] }
+
+  before = aftermath(tab)
+  row = css("li:nth-child({step + 1}) .step")
+  match look {
+    :point => tab.hover(row)
+    :click => tab.click(row)
+    :press_enter => tab.press_in(row, "enter")
+  }
+
+  expect emphasis(tab) == floors[step]
+  expect aftermath(tab) == before
 }
