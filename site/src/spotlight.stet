@@ -7,13 +7,17 @@ import ./service
 var hovered: Int? = none
 pub var pinned: Int? = none
 
-// The step that's being acted out comes first.
-live index: Int? = if service.current_step is some(current) and current < game.puzzle.steps.size {
-  current
-} else if @hovered is some(over) {
-  over
-} else {
+live blocked: Int? = service.outcome?.failure.map(failure => Int(failure.step))
+
+// The step that's being acted out comes first, and then the one that the player is looking at.
+live index: Int? = if service.serve.running {
+  service.current_step
+} else if @hovered is not none {
+  @hovered
+} else if @pinned is not none {
   @pinned
+} else {
+  @blocked
 }
 
 live step: Step? = if @index is some(chosen) { game.puzzle.steps.get(chosen) } else { none }
@@ -21,8 +25,14 @@ live step: Step? = if @index is some(chosen) { game.puzzle.steps.get(chosen) } e
 pub fn hover(over: Int?) { @hovered = over }
 
 pub fn toggle_pin(chosen: Int) {
-  if not service.serve.running { service.clear_up() }
   @pinned = if @pinned == chosen { none } else { chosen }
+}
+
+// A step that was pinned earlier would hide the one that's blocked.
+task unpin_for_a_failure {
+  run while @blocked is not none
+
+  @pinned = none
 }
 
 task forget_in_a_new_kitchen {
