@@ -45,6 +45,22 @@ pub fn free_cells(kitchen: Kitchen, solid: [Thing]) -> List<Cell> {
   kitchen.room.cells().filter(cell => not solid.any(thing => thing.is_on(kitchen, cell)))
 }
 
+// The claims on walks share `is_on` with the code, so this says without it that the cook may go
+// anywhere on the floor or in the doorway where there's no unit and no open door.
+pub proof fn nothing_else_bars_the_cook(kitchen: Kitchen, open: [Kind], thing: Thing, cell: Cell) {
+  claim if solid_things(open).has(thing) and thing.is_on(kitchen, cell) returns true {
+    not (kitchen.room.floor.has(cell) or cell == kitchen.room.doorway)
+      or (thing is :unit(kind) and kitchen.units.get(kind) is some(unit) and unit.occupies(cell))
+      or (thing is :door(kind) and open.has(kind) and is_door_across(kitchen, kind, cell))
+  }
+}
+
+spec fn is_door_across(kitchen: Kitchen, kind: Kind, cell: Cell) -> Bool {
+  kitchen.units.get(kind) is some(unit)
+    and swing_of(unit) is some(swing)
+    and swing.resting_cells().has(cell)
+}
+
 // The route that the cook means to take. If anything is in the way, they don't get to its end.
 pub data Walk { route: List<Cell>, in_the_way: List<Thing> }
 
@@ -76,7 +92,7 @@ pub spec fn is_safe_walk(
       are_neighbours(route[i - 1], route[i])
         and not kitchen.room.is_wall(route[i])
         and (every _, unit in kitchen.units { not unit.occupies(route[i]) })
-        and every kind in open { not Thing.door(kind).is_on(kitchen, route[i]) }
+        and every kind in open { not is_door_across(kitchen, kind, route[i]) }
     }
 }
 
@@ -306,6 +322,13 @@ pub proof fn clashes_are_mutual(kitchen: Kitchen, one: Kind, other: Kind) {
   claim if hits(kitchen, one, :door(other)) returns true
       and hits(kitchen, other, :door(one)) returns is_hit {
     is_hit
+  }
+}
+
+// A door may pass as close to the cook as it likes, so long as it keeps out of their cell.
+pub proof fn the_cook_takes_up_one_cell(kitchen: Kitchen, door: Kind, cook: Cell) {
+  claim if hits(kitchen, door, :cook(cook)) returns is_hit {
+    is_hit == (door_of(kitchen, door) is some(swing) and swing.swept_cells().has(cook))
   }
 }
 

@@ -2,6 +2,11 @@
 import ./grid { Cell }
 
 pub fn are_neighbours(a: Cell, b: Cell) -> Bool {
+  // The cook neither jumps nor cuts a corner.
+  claim result
+    == ((a.x == b.x and (a.y == b.y + 1 or b.y == a.y + 1))
+      or (a.y == b.y and (a.x == b.x + 1 or b.x == a.x + 1)))
+
   (Int(a.x) - b.x).abs() + (Int(a.y) - b.y).abs() == 1
 }
 

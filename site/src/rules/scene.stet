@@ -6,6 +6,7 @@ import ./obstacles {
   Bump, Thing, Walk, bumps, door_of, free_cells, is_safe_walk, solid_things, walk,
 }
 import ./route { can_reach }
+import ./swing { swing_of }
 import ./unit { Kind }
 
 pub data Step { words: Text, station: Kind, open: List<Kind> }
@@ -53,6 +54,11 @@ pub fn standing_place(kitchen: Kitchen, step: Step) -> Cell? {
 }
 
 fn reaching_cells(kitchen: Kitchen, kind: Kind) -> List<Cell> {
+  // The claims on errands share this, so it's tied to the cells that swing.stet proves right.
+  claim kitchen.units.get(kind) is some(unit)
+    and swing_of(unit) is some(swing)
+    and result == swing.reaching_cells()
+
   door = door_of(kitchen, kind) else panic("a recipe opens a unit that has no door")
   door.reaching_cells()
 }

@@ -95,9 +95,16 @@ pub fn Swing.swept_cells(self) -> List<Cell> {
 
 // The cells that the door stands across once it's open, where nobody can walk.
 pub fn Swing.resting_cells(self) -> List<Cell> {
+  claim every cell: Cell {
+    every x in 0..cell_size, y in 0..cell_size {
+      if @rests_on(cell, x, y) { result.has(cell) }
+    }
+  }
+
+  // Nor is a cell listed that the open door keeps out of.
   claim every cell in result {
     any x in [0, cell_size - 1] {
-      any y in [0, cell_size - 1] { @sweeps(cell, x, y) }
+      any y in [0, cell_size - 1] { @sweeps(cell, x, y) and @rests_on(cell, x, y) }
     }
   }
 
@@ -174,6 +181,13 @@ pub spec fn Swing.sweeps(self, cell: Cell, x: Offset, y: Offset) -> Bool {
   opaque
 
   @covers(spot_in(cell, x, y))
+}
+
+// A sliding door fills all that it swept, and a hinged one stops on the diagonal, at 135 degrees.
+spec fn Swing.rests_on(self, cell: Cell, x: Offset, y: Offset) -> Bool {
+  spot = spot_in(cell, x, y)
+  @sweeps(cell, x, y)
+    and (@door == :sliding or @distance_to(spot, @across) + @distance_to(spot, @out) == -1)
 }
 
 pub spec fn Swing.misses_in(self, other: Swing, cell: Cell) -> Bool {

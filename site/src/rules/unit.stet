@@ -67,11 +67,29 @@ pub fn Unit.overlaps(self, other: Unit) -> Bool {
 
 // The way along the front, from the hinge to the handle.
 pub fn Unit.toward_handle(self) -> Direction {
+  claim result == match (@facing, @hinge) {
+    (:south, :left) | (:north, :right) => Direction.east
+    (:south, :right) | (:north, :left) => :west
+    (:west, :left) | (:east, :right) => :south
+    (:west, :right) | (:east, :left) => :north
+  }
+
   if @hinge == :left { opposite(clockwise(@facing)) } else { clockwise(@facing) }
 }
 
 // The cell in front of the hinge's end, which is where the cook stands to work at the unit.
 pub fn Unit.front(self) -> Cell {
+  // This places both the cook and the arcs, so it's spelled out again in plain coordinates.
+  spec x = Int(@corner.x)
+  spec y = Int(@corner.y)
+  spec last = @kind.width - 1
+  claim match @facing {
+    :south => result.y == y + 1 and result.x == if @hinge == :left { x } else { x + last }
+    :north => result.y == y - 1 and result.x == if @hinge == :left { x + last } else { x }
+    :west => result.x == x - 1 and result.y == if @hinge == :left { y } else { y + last }
+    :east => result.x == x + 1 and result.y == if @hinge == :left { y + last } else { y }
+  }
+
   hinge_end = if @toward_handle() == @lengthwise() { @corner } else { @far_end() }
   hinge_end.moved(@facing)
 }
