@@ -27,8 +27,8 @@ test "two arcs can share a cell and miss" {
   expect not near.crosses(far)
 }
 
-// The model moves a real door by trigonometry, and gives points along it, in cells.
-fn door_points(unit: Unit, openness: F64) -> List<(F64, F64)> {
+// A real door's hinge, in cells, and then the ways along the unit's front and out from it.
+fn hanging_of(unit: Unit) -> ((F64, F64), (F64, F64), (F64, F64)) {
   (out_x, out_y) = match unit.facing {
     :north => (0.0, -1.0)
     :east => (1.0, 0.0)
@@ -42,6 +42,13 @@ fn door_points(unit: Unit, openness: F64) -> List<(F64, F64)> {
     F64(unit.corner.x) + (length * along_x.abs() + out_x.abs() + out_x - length * along_x) / 2.0
   hinge_y =
     F64(unit.corner.y) + (length * along_y.abs() + out_y.abs() + out_y - length * along_y) / 2.0
+  ((hinge_x, hinge_y), (along_x, along_y), (out_x, out_y))
+}
+
+// The model moves a real door by trigonometry, and gives points along it, in cells.
+fn door_points(unit: Unit, openness: F64) -> List<(F64, F64)> {
+  ((hinge_x, hinge_y), (along_x, along_y), (out_x, out_y)) = hanging_of(unit)
+  length = F64(unit.kind.width)
   angle = openness * 0.75 * pi
 
   List.filled_by(25, i => {
@@ -93,6 +100,42 @@ test "a door covers the spots that a real one passes, at the same point in its s
       (x, y) = (point.0 * 60.0, point.1 * 60.0)
       spot = Spot { x: x.floor().to_int_clamped(), y: y.floor().to_int_clamped() }
       expect door.covers(spot) and door.openness_at(spot).is_near(openness, 0.02)
+    }
+  }
+}
+
+// Whether a real door passes over a point or comes to rest on it, going by angles and distances.
+fn passes_over(unit: Unit, point: (F64, F64)) -> Bool {
+  ((hinge_x, hinge_y), (along_x, along_y), (out_x, out_y)) = hanging_of(unit)
+  u = (point.0 - hinge_x) * along_x + (point.1 - hinge_y) * along_y
+  v = (point.0 - hinge_x) * out_x + (point.1 - hinge_y) * out_y
+  length = F64(unit.kind.width)
+  if unit.kind.door == :sliding { return 0.0 < u < length and 0.001 < v < 0.999 }
+  v > 0.001 and v.atan2(u) < 0.75 * pi + 0.001 and u.hypot(v) < length
+}
+
+// Doors that come to rest along one line touch, though their arcs only share an edge.
+test "however two units stand, their doors clash just when real ones would" {
+  unit = Unit {
+    kind: each(Kind.oven, :larder, :drawers),
+    corner: middle,
+    hinge: Side.all[each(0..2)],
+  }
+
+  door = swing_of(unit) else panic("it has no door")
+  openings = List.filled_by(20, i => (F64(i) + 0.5) / 20.0)
+    + if unit.kind.door == :hinged { [1.0] } else { [] }
+  passed = openings.flat_map(openness => door_points(unit, openness))
+
+  (kind, facing) = (each(Kind.oven, :larder, :drawers), Direction.all[each(0..4)])
+  for hinge in Side.all {
+    for x in -2..=10 {
+      for y in -2..=10 {
+        other = Unit { kind, corner: Cell { x, y }, facing, hinge }
+        if other.overlaps(unit) { continue }
+        expect door.crosses(swing(kind, x, y, facing, hinge))
+          == passed.any(point => passes_over(other, point))
+      }
     }
   }
 }
