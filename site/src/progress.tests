@@ -1,5 +1,8 @@
 import test_tabs { BrowserTab, css, open_tab, wait }
-import ./helpers { choose, cook_quickly, fit_first_kitchen, open_with, piece, place_of }
+import ./helpers {
+  choose, cook_quickly, fit_first_kitchen, open_kitchen, open_with, piece, place_of,
+}
+import ./rules/grid { Direction }
 import ./rules/helpers as layouts
 import ./rules/unit { Kind }
 
@@ -127,6 +130,12 @@ test "a saved unit that doesn't fit goes back to the tray, and damaged text is i
 
   tab = open_with(each(overlapping, `{"latest":"gruel"}`, "not JSON"))
   expect place_of(tab, :cupboard) == "in the delivery"
+}
+
+test "a wide unit that was saved at the limit of the coordinates goes back to the tray" {
+  (x, y) = (each(-1000, 3, 1000), each(-1000, 1000))
+  tab = open_kitchen(:cake, [layouts.at(:larder, x, y, facing: Direction.all[each(0..4)])])
+  expect place_of(tab, :larder) == "in the delivery"
 }
 
 test "a kitchen that couldn't be saved outlasts another tab's save" {
