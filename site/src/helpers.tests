@@ -14,10 +14,12 @@ pub fn open_with(saved: Str) -> BrowserTab {
   tab
 }
 
-pub fn open_kitchen(dish: Dish, units: List<Unit>) -> BrowserTab {
+pub fn save_of(dish: Dish, units: List<Unit>) -> Text {
   name = json.encode(dish)
-  open_with("\{\"latest\":{name},\"layouts\":[[{name},{json.encode(units)}]]}")
+  "\{\"latest\":{name},\"layouts\":[[{name},{json.encode(units)}]]}"
 }
+
+pub fn open_kitchen(dish: Dish, units: List<Unit>) -> BrowserTab { open_with(save_of(dish, units)) }
 
 pub fn piece(kind: Kind) -> Text { css("#unit-{kind.name}") }
 

@@ -1,6 +1,6 @@
 import test_tabs { BrowserTab, css, open_tab, wait }
 import ./helpers {
-  choose, cook_quickly, fit_first_kitchen, open_kitchen, open_with, piece, place_of,
+  choose, cook_quickly, fit_first_kitchen, open_kitchen, open_with, piece, place_of, save_of,
 }
 import ./rules/grid { Direction }
 import ./rules/helpers as layouts
@@ -68,6 +68,19 @@ test "a move in one tab doesn't wipe out what another has fitted for the same di
   first.reload()
   expect place_of(first, :cupboard).starts_with("row 1, column 2")
   expect place_of(first, :fridge).ends_with("hinge on the right")
+}
+
+test "a tab that missed a save doesn't wipe it out with its next move" {
+  tab = open_tab("/")
+  tab.hide()
+  fitted = save_of(:toast, [layouts.at(:cupboard, 4, 1, hinge: :right)])
+  tab.store(:local, "every-door", fitted, is_heard: false)
+  tab.show()
+  tab.press_in(piece(:fridge), "f")
+  expect place_of(tab, :cupboard) == "row 1, column 4, facing south, hinge on the right"
+  shown = kitchen_in(tab)
+  tab.reload()
+  expect kitchen_in(tab) == shown
 }
 
 type Deed = fit | flip | send_back | hint | undo | redo | start_over | cook | swap_dinner | reload
