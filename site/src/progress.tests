@@ -83,7 +83,20 @@ test "a tab that missed a save doesn't wipe it out with its next move" {
   expect kitchen_in(tab) == shown
 }
 
-type Deed = fit | flip | send_back | hint | undo | redo | start_over | cook | swap_dinner | reload
+type Deed =
+  | fit
+  | flip
+  | nudge
+  | turn_fridge
+  | send_back
+  | hint
+  | undo
+  | redo
+  | start_over
+  | cook
+  | swap_dinner
+  | reload
+
 data Turn { is_second: Bool, deed: Deed }
 type Turns = List<Turn> where it.size <= 12
 
@@ -93,6 +106,8 @@ fn perform(tab: BrowserTab, deed: Deed) {
   match deed {
     :fit => tab.press_in(delivered, "enter")
     :flip => tab.press_in(piece(:fridge), "f")
+    :nudge => tab.press_in(delivered, "down")
+    :turn_fridge => tab.press_in(piece(:fridge), "r")
     :send_back => tab.press_in(delivered, "backspace")
     :hint => if tab.is_enabled("Hint") { tab.click("Hint") }
     :undo => tab.press("ctrl+z")
@@ -134,6 +149,82 @@ test "whatever two tabs do, each dinner has one kitchen, as it was last changed"
     expect undo_redo_and_report(other)
       == if kitchen_in(other) == others_kitchen { others_extras } else { (false, false, false) }
   }
+}
+
+// What another tab may save while this one is asleep on Midnight Toast.
+type News = this_kitchen | other_kitchen | other_dinner | all_cleared
+
+fn saved_in(tab: BrowserTab) -> Saved {
+  json.decode<Saved>(tab.stored(:local, "every-door") else "\{}")
+}
+
+fn miss(tab: BrowserTab, news: News) {
+  var saved = saved_in(tab)
+  match news {
+    :this_kitchen => saved.layouts[:toast] = [layouts.at(:cupboard, 2, 2)]
+    :other_kitchen => saved.layouts[:souffle] = [layouts.at(:oven, 3, 1)]
+    :other_dinner => saved.latest = :pancakes
+    :all_cleared => return tab.store(:local, "every-door", none, is_heard: false)
+  }
+
+  tab.store(:local, "every-door", json.encode(saved), is_heard: false)
+}
+
+// It has something to undo and redo, and either serves dinner or has a hint left.
+fn open_part_way(browser: Str, undos: Int) -> BrowserTab {
+  tab = open_tab("/", browser: browser)
+  fit_first_kitchen(tab)
+  tab.press("f")
+  for _ in 0..undos { tab.press("ctrl+z") }
+  tab
+}
+
+// The twin is in another browser, where nothing is missed.
+test "whatever a tab missed and does next, it keeps that save, and shows what a reload would" {
+  set_time_limit(120s)
+  (news, deed) = (News.all[each(0..News.all.size)], Deed.all[each(0..Deed.all.size)])
+  undos = if deed == :hint { 2 } else { 1 }
+  (tab, twin) = (open_part_way("tab", undos), open_part_way("twin", undos))
+  miss(tab, news)
+  missed = saved_in(tab).layouts
+  for it in [tab, twin] { perform(it, deed) }
+
+  expect saved_in(tab).layouts.get(:souffle) == missed.get(:souffle)
+  if news is :this_kitchen | :all_cleared {
+    expect saved_in(tab).layouts == missed and undo_redo_and_report(tab) == (false, false, false)
+  } else {
+    expect saved_in(tab).layouts.get(:toast) == saved_in(twin).layouts.get(:toast)
+    expect undo_redo_and_report(tab) == undo_redo_and_report(twin)
+  }
+
+  // Cooking isn't a move, so it leaves the other tab's dinner as the one to open.
+  if deed == :cook and news == :other_dinner { return }
+  shown = (dinner_in(tab), kitchen_in(tab))
+  tab.reload()
+  expect (dinner_in(tab), kitchen_in(tab)) == shown
+}
+
+test "after a move, a reload opens this tab's dinner, though another tab has chosen one since" {
+  tab = open_tab("/")
+  saved = save_of(:toast, each([], [layouts.at(:cupboard, 2, 2)]))
+  elsewhere = saved.replace(`"latest":"toast"`, `"latest":"soup"`)
+  tab.store(:local, "every-door", elsewhere, is_heard: each(true, false))
+  tab.press_in(piece(:fridge), "f")
+  shown = kitchen_in(tab)
+  tab.reload()
+  expect dinner_in(tab) == "Midnight Toast" and kitchen_in(tab) == shown
+}
+
+test "a tab that couldn't save keeps its kitchen on the screen, and off a save that it missed" {
+  tab = open_tab("/")
+  tab.set_storage_full(true)
+  fit_first_kitchen(tab)
+  tab.set_storage_full(false)
+  missed = save_of(:toast, [layouts.at(:cupboard, 2, 2)])
+  tab.store(:local, "every-door", missed, is_heard: false)
+  tab.press_in(piece(:cupboard), "down")
+  expect place_of(tab, :cupboard).starts_with("row 2, column 4")
+  expect tab.stored(:local, "every-door") == missed
 }
 
 test "a saved unit that doesn't fit goes back to the tray, and damaged text is ignored" {
