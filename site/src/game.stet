@@ -61,7 +61,7 @@ pub fn put(unit: Unit) {
   } else if changed.put(unit) {
     change_to(changed)
   } else {
-    @refusal = "There's no room for the {unit.kind.label} there."
+    refuse("There's no room for the {unit.kind.label} there.")
   }
 }
 
@@ -73,18 +73,19 @@ pub fn send_back(kind: Kind) {
 }
 
 pub fn refuse_to_move(kind: Kind) {
-  @refusal = if kind == :cat {
-    "The cat is not going anywhere."
-  } else {
-    "The {kind.label} is fixed in place."
-  }
+  if kind == :cat { return refuse("The cat is not going anywhere.") }
+  refuse("The {kind.label} is fixed in place.")
+}
+
+fn refuse(why: Str) {
+  if begin_move() { @refusal = why }
 }
 
 pub fn fit_anywhere(kind: Kind) {
   if first_place(@kitchen, kind) is some(unit) {
     put(unit)
   } else {
-    @refusal = "There's no room for the {kind.label}."
+    refuse("There's no room for the {kind.label}.")
   }
 }
 
@@ -110,16 +111,26 @@ pub fn take_hint() {
 pub fn start_over() { change_to(@puzzle.kitchen_with([])) }
 
 pub fn step_back() {
-  if @history.undo(edit @kitchen) { note_change() }
+  if begin_move() and @history.undo(edit @kitchen) { note_change() }
 }
 
 pub fn step_forward() {
-  if @history.redo(edit @kitchen) { note_change() }
+  if begin_move() and @history.redo(edit @kitchen) { note_change() }
+}
+
+// Every move starts here, and makes this the dinner that a reload opens. Saving that also brings in
+// whatever the tab missed while it was asleep. If that's a newer kitchen, this returns false, since
+// the move was meant for the old one.
+fn begin_move() -> Bool {
+  shown = copy @kitchen
+  progress.record_visit(@dish)
+  catch_up()
+  @kitchen == shown
 }
 
 fn change_to(take changed: Kitchen) {
   @refusal = none
-  if changed == @kitchen { return }
+  if not begin_move() or changed == @kitchen { return }
   @history.record(replace(edit @kitchen, changed))
   note_change()
 }
