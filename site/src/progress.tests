@@ -236,6 +236,35 @@ test "a saved unit that doesn't fit goes back to the tray, and damaged text is i
   expect place_of(tab, :cupboard) == "in the delivery"
 }
 
+test "one kitchen that can't be read, or an unknown dinner, costs nothing else" {
+  (latest, opened) = each(("souffle", "Cheese Soufflé"), ("gruel", "Midnight Toast"))
+  tab = open_with(
+    json.fill(
+      `{"latest":?,"best_paces":[["toast",12],["souffle",8]],"layouts":[["toast",?],["souffle",[{"kind":"toaster","corner":{"x":2,"y":1}}]]]}`,
+      Text(latest),
+      [layouts.at(:cupboard, 4, 1)],
+    )
+  )
+  expect dinner_in(tab) == opened
+  if opened != "Cheese Soufflé" { choose(tab, 2) }
+  expect kitchen_in(tab) == ["in the delivery", "in the delivery", "in the delivery"]
+  expect_stars_and_cupboard(tab)
+
+  choose(tab, 2)
+  tab.press_in(piece(:oven), "enter")
+  tab.reload()
+  expect dinner_in(tab) == "Cheese Soufflé" and place_of(tab, :oven).starts_with("row 1, column 2")
+  expect_stars_and_cupboard(tab)
+}
+
+fn expect_stars_and_cupboard(tab: BrowserTab) {
+  expect tab.texts(css(".tally")) == ["2/10"]
+  tab.click("Menu")
+  expect tab.texts(css("[data-medal=starred] strong")) == ["1. Midnight Toast", "2. Cheese Soufflé"]
+  tab.click(css(".menu li:nth-child(1) button"))
+  expect place_of(tab, :cupboard).starts_with("row 1, column 4")
+}
+
 test "a wide unit that was saved at the limit of the coordinates goes back to the tray" {
   (x, y) = (each(-1000, 3, 1000), each(-1000, 1000))
   tab = open_kitchen(:cake, [layouts.at(:larder, x, y, facing: Direction.all[each(0..4)])])
