@@ -265,6 +265,68 @@ fn expect_stars_and_cupboard(tab: BrowserTab) {
   expect place_of(tab, :cupboard).starts_with("row 1, column 4")
 }
 
+// The soufflé's entries are in the middle, so that there's something to lose on either side.
+fn sound_save() -> Saved {
+  dishes = [Dish.toast, :souffle, :pancakes]
+  Saved {
+    latest: :pancakes,
+    layouts: Map.of(dishes, dish => (dish, [layouts.at(:oven, 2, dish.number())])),
+    best_paces: Map.of(dishes, dish => (dish, 20 + dish.number())),
+  }
+}
+
+// Each piece of that save's text, with a ? where it's to be damaged, and the entry that it's in.
+type Loss = latest | kitchen | score | all_kitchens | all_scores
+
+fn weak_spots() -> List<(Text, Text, Loss)> {
+  sound = sound_save()
+  units = json.encode(sound.layouts[:souffle])
+  [
+    (`"latest":"pancakes"`, `"latest":?`, :latest),
+    (json.encode(sound.layouts), "?", :all_kitchens),
+    ("[\"souffle\",{units}]", "?", :kitchen),
+    (`"souffle",[`, "?,[", :kitchen),
+    (units, "?", :kitchen),
+    (units, units.replace("]", ",?]"), :kitchen),
+    (units, units.replace(`"oven"`, "?"), :kitchen),
+    (`"y":2`, `"y":?`, :kitchen),
+    (json.encode(sound.best_paces), "?", :all_scores),
+    (`["souffle",22]`, "?", :score),
+    (`"souffle",22`, "?,22", :score),
+    (`"souffle",22`, `"souffle",?`, :score),
+  ]
+}
+
+test "whatever is put in place of any part of a save, it costs only the entry that it's in" {
+  set_time_limit(120s)
+  (piece_of_text, damaged, loss) = weak_spots()[each(0..12)]
+  too_deep = "[".repeat(200) + "]".repeat(200)
+  junk = [`"gruel"`, "null", "1e999", `["souffle"]`, `{"x":1,"x":2}`, too_deep[..]][each(0..6)]
+  var kept = sound_save()
+  tab = open_with(json.encode(kept).replace(piece_of_text, damaged.replace("?", junk)))
+  expect dinner_in(tab) == if loss == :latest { "Midnight Toast" } else { "Pancakes" }
+
+  match loss {
+    :latest => {}
+    :kitchen => _ = kept.layouts.swap_remove(:souffle)
+    :score => _ = kept.best_paces.swap_remove(:souffle)
+    :all_kitchens => kept.layouts = Map()
+    :all_scores => kept.best_paces = Map()
+  }
+
+  choose(tab, 4)
+  expect saved_in(tab) == Saved { ..kept, latest: :soup }
+}
+
+test "text that can't be read at all is set aside" {
+  text =
+    each("not JSON", `{"latest":"souffle","best_paces":[["toast",12]`, `[["toast",12]]`, "null")
+  tab = open_with(text)
+  expect dinner_in(tab) == "Midnight Toast" and tab.texts(css(".tally")) == ["0/10"]
+  choose(tab, 2)
+  expect tab.stored(:local, "every-door.unread") == text
+}
+
 test "a wide unit that was saved at the limit of the coordinates goes back to the tray" {
   (x, y) = (each(-1000, 3, 1000), each(-1000, 1000))
   tab = open_kitchen(:cake, [layouts.at(:larder, x, y, facing: Direction.all[each(0..4)])])
