@@ -318,6 +318,16 @@ test "whatever is put in place of any part of a save, it costs only the entry th
   expect saved_in(tab) == Saved { ..kept, latest: :soup }
 }
 
+test "a damaged save that comes while the page is open costs no more, and doesn't stop it saving" {
+  tab = open_tab("/")
+  damaged = `{"layouts":[["gruel",[]]],"best_paces":[["gruel",3],["toast",12]]}`
+  tab.store(:local, "every-door", damaged, is_heard: each(true, false))
+  fit_first_kitchen(tab)
+  tab.reload()
+  expect place_of(tab, :cupboard).starts_with("row 1, column 4")
+  expect tab.texts(css(".tally")) == ["1/10"]
+}
+
 test "text that can't be read at all is set aside" {
   text =
     each("not JSON", `{"latest":"souffle","best_paces":[["toast",12]`, `[["toast",12]]`, "null")
