@@ -60,3 +60,21 @@ test "all that a step lacks is named and outlined, and nothing that's only neede
     == "Stopped at step 1: Whip the meringue / Still waiting to be fitted: the worktop, the fridge and the cupboard."
   expect outlined(tab) == [Kind.fridge, :cupboard, :worktop]
 }
+
+fn place_drawn(tab: BrowserTab, id: Str) -> Text? { tab.attribute(css("#{id}"), "transform") }
+
+test "a station that faces a pillar blames only the wall, though units have cut it off" {
+  tab = open_kitchen(:alaska, [
+    at(:worktop, 3, 3, facing: :west),
+    at(:fridge, 2, 2),
+    at(:cupboard, 2, 4),
+    at(:oven, 1, 3),
+  ])
+  expect cook_quickly(tab)
+    == "Stopped at step 1: Whip the meringue / The worktop faces the wall, so the cook has nowhere to stand."
+  expect outlined(tab).is_empty()
+
+  // The cook is still in the doorway, and the bump is on the pillar's east face.
+  expect place_drawn(tab, "cook") == "translate(270 330)"
+  expect place_drawn(tab, "impact") == "translate(180 210)"
+}
