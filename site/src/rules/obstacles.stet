@@ -125,11 +125,18 @@ spec fn misses(kitchen: Kitchen, route: [Cell], thing: Thing) -> Bool {
   every i in 1..route.size { not thing.is_on(kitchen, route[i]) }
 }
 
+spec fn are_all_wall(kitchen: Kitchen, cells: [Cell]) -> Bool {
+  every cell in cells { kitchen.room.is_wall(cell) }
+}
+
 pub fn walk(kitchen: Kitchen, open: [Kind], start: Cell, goals: [Cell]) -> Walk {
   spec solid = solid_things(open)
   claim if result.in_the_way.is_empty() { is_safe_walk(kitchen, open, start, goals, result.route) }
   claim result.in_the_way.is_empty() == can_reach(start, goals, free_cells(kitchen, solid))
   claim is_route(result.route, start, goals, kitchen.room.cells())
+
+  // Moving a unit is no help if there's only wall to stand on.
+  claim if are_all_wall(kitchen, goals) { every thing in result.in_the_way { thing == :wall } }
 
   // The things that are named are all of those that the route runs into, and no others.
   claim every thing: Thing {

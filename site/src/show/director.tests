@@ -84,6 +84,34 @@ test "the cook sets off for a door that's out of reach, and walks up to what's i
   expect reel.last().openness(:fridge) == 1.0 and reel.last().openness(:drawers) == 1.0
 }
 
+// The drawer slides into the niche at (4, 2), so there's only wall at its end and its sides.
+const niche = """
+  #######
+  #.....#
+  #..#.##
+  #...###
+  #@#####
+  """
+
+test "the cook walks up to a wall that they'd have to reach from, or stays put if they can't" {
+  cases: List<(List<Unit>, List<(Int, Int)>, (Int, Int))> = [
+    ([], [(2, 2)], (3, 2)),
+    ([at(:cat, 2, 2)], [(1, 3), (2, 3), (3, 3)], (3, 2)),
+    ([at(:cat, 2, 2), at(:oven, 3, 3)], [], (4, 3)),
+    ([at(:cat, 2, 2), at(:oven, 2, 3)], [], (4, 3)),
+  ]
+  (blockers, track, wall) = cases[each(0..4)]
+  kitchen = fitted(niche, [at(:hob, 1, 1), at(:drawers, 4, 1)] + blockers)
+  steps = [Step { words: "", station: :hob, open: [:drawers] }]
+  dinner = cook(kitchen, steps)
+  expect dinner.failure?.trouble.things() == [Thing.wall]
+
+  // The first three cells lead from the doorway to the hob.
+  reel = film_of(kitchen, steps, dinner)
+  expect track_of(reel)[3..] == track.map(((x, y)) => Cell { x, y })
+  expect reel.last().impact.map(cell_at) == Cell { x: wall.0, y: wall.1 }
+}
+
 // The cook sets off unless there's nowhere to stand.
 fn blocked_walk(kitchen: Kitchen, dinner: Dinner) -> Walk? {
   match try dinner.failure?.trouble {
