@@ -59,10 +59,16 @@ test "a door that swings into both the back door and its gap names it once" {
 }
 
 test "a wall that's one of several things in the way doesn't hide the others" {
+  walled_off = "#######\n#..#..#\n#..#..#\n#..#..#\n#@#####"
+  expect story([at(:hob, 5, 1), at(:fridge, 5, 2)], [], room: walled_off)
+    == "The cook can't get to the hob. In the way: the wall and the fridge."
+}
+
+test "a station that faces a pillar is told just that, though the pillar is cut off" {
   pillar = "#######\n#.....#\n#..#..#\n#.....#\n#@#####"
   units = [at(:hob, 3, 1), at(:cat, 2, 2), at(:oven, 4, 2), at(:fridge, 3, 3)]
   expect story(units, [], room: pillar)
-    == "The cook can't get to the hob. In the way: the wall and the fridge."
+    == "The hob faces the wall, so the cook has nowhere to stand."
 }
 
 // The player's name for each thing, written out again so that a slip in the code's will show.
@@ -135,8 +141,9 @@ test "each near miss of each dinner is told in full" {
     failure = cook(kitchen, puzzle.steps).failure else continue
     step = puzzle.steps[failure.step]
     expect_whole_story(step, failure.trouble)
-    if explain(step, failure.trouble)[0].contains("faces the wall") {
-      expect kitchen.room.is_wall(kitchen.units[step.station].front())
+    if failure.trouble is not :unfitted(_) {
+      expect explain(step, failure.trouble)[0].contains("faces the wall")
+        == kitchen.room.is_wall(kitchen.units[step.station].front())
     }
   }
 }

@@ -75,6 +75,6 @@ test "paces count the way in, and each errand there and back" {
 test "a station on the edge of the plan, facing out, faces the wall" {
   kitchen = fitted("##.##\n#...#\n#@###", [at(:hob, 2, 0, facing: :north)])
 
-  // The only way to the cell beyond it is through the hob itself.
-  expect cook(kitchen, [opening([])]).failure?.trouble.things() == [Thing.wall, Thing.unit(:hob)]
+  // The only way to the cell beyond it is through the hob, but moving that wouldn't help.
+  expect cook(kitchen, [opening([])]).failure?.trouble.things() == [Thing.wall]
 }

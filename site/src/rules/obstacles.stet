@@ -62,6 +62,7 @@ spec fn is_door_across(kitchen: Kitchen, kind: Kind, cell: Cell) -> Bool {
 }
 
 // The route that the cook means to take. If anything is in the way, they don't get to its end.
+// It's just the start if there's only wall to stand on, and they can't even get up to that.
 pub data Walk { route: List<Cell>, in_the_way: List<Thing> }
 
 pub fn Thing.is_across(self, kitchen: Kitchen, route: [Cell]) -> Bool {
@@ -133,18 +134,30 @@ pub fn walk(kitchen: Kitchen, open: [Kind], start: Cell, goals: [Cell]) -> Walk 
   spec solid = solid_things(open)
   claim if result.in_the_way.is_empty() { is_safe_walk(kitchen, open, start, goals, result.route) }
   claim result.in_the_way.is_empty() == can_reach(start, goals, free_cells(kitchen, solid))
-  claim is_route(result.route, start, goals, kitchen.room.cells())
 
   // Moving a unit is no help if there's only wall to stand on.
-  claim if are_all_wall(kitchen, goals) { every thing in result.in_the_way { thing == :wall } }
+  claim if are_all_wall(kitchen, goals) {
+    every thing in result.in_the_way { thing == :wall }
+  }
+
+  // The cook then stays put, or has a clear way up to that wall.
+  claim if are_all_wall(kitchen, goals) {
+    result.route == [start]
+      or (is_route(result.route, start, goals, kitchen.room.cells())
+        and every cell in result.route[1..] {
+          goals.has(cell) or free_cells(kitchen, solid).has(cell)
+        })
+  }
 
   // The things that are named are all of those that the route runs into, and no others.
-  claim every thing: Thing {
-    result.in_the_way.has(thing) == (solid.has(thing) and thing.is_across(kitchen, result.route))
+  claim if not are_all_wall(kitchen, goals) {
+    is_route(result.route, start, goals, kitchen.room.cells()) and every thing: Thing {
+      result.in_the_way.has(thing) == (solid.has(thing) and thing.is_across(kitchen, result.route))
+    }
   }
 
   // Nothing is named that the cook could have walked round, even with the others moved away.
-  claim is_least_blocked(kitchen, solid, start, goals, result.route)
+  claim are_all_wall(kitchen, goals) or is_least_blocked(kitchen, solid, start, goals, result.route)
 
   things = solid_things(open)
   free = free_cells(kitchen, things)
@@ -152,6 +165,11 @@ pub fn walk(kitchen: Kitchen, open: [Kind], start: Cell, goals: [Cell]) -> Walk 
     prove every thing in solid { not thing.is_across(kitchen, route) }
     proof free_route_is_safe(kitchen, open, start, goals, route)
     return Walk { route, in_the_way: [] }
+  }
+
+  if goals.all(goal => kitchen.room.is_wall(goal)) {
+    passable = kitchen.room.cells().filter(cell => free.has(cell) or goals.has(cell))
+    return Walk { route: find_route(start, goals, passable) else [start], in_the_way: [:wall] }
   }
 
   route = least_blocked_route(kitchen, things, start, goals)

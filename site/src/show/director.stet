@@ -49,8 +49,12 @@ fn add_scene(edit reel: Film, kitchen: Kitchen, step: Step, scene: Scene) {
 
   reel.add(swing_seconds, frame => frame.doors = Map.of(step.open, kind => (kind, 1.0)))
   for index, route in scene.errands { add_errand(edit reel, kitchen, step.open[index], route) }
-  if scene.trouble is some(:out_of_reach(_, blocked)) {
-    return add_collision(edit reel, kitchen, blocked)
+  if scene.trouble is some(:out_of_reach(kind, blocked)) {
+    if blocked.route.size > 1 { return add_collision(edit reel, kitchen, blocked) }
+
+    // There's only wall to reach from, so the bump is on the wall that the open unit faces.
+    unit = kitchen.units[kind]
+    return add_puzzlement(edit reel, just_inside(unit.front(), unit.front().moved(unit.facing)))
   }
 
   add_turn(edit reel, heading)
@@ -97,8 +101,13 @@ fn add_collision(edit reel: Film, kitchen: Kitchen, blocked: Walk) {
   from = middle_of(blocked.route[paces - 1])
   way = middle_of(blocked.route[paces]) - from
   add_move(edit reel, from + way * 0.25, pace_seconds / 2.0)
-  add_impact(edit reel, from + way * 0.55)
+  add_impact(edit reel, just_inside(blocked.route[paces - 1], blocked.route[paces]))
   reel.add(pause_seconds, frame => frame.cook = from)
+}
+
+// Where a bump is drawn on a cell that's met from its neighbour.
+fn just_inside(from: Cell, cell: Cell) -> Point {
+  middle_of(from) + (middle_of(cell) - middle_of(from)) * 0.55
 }
 
 fn add_bump(edit reel: Film, kitchen: Kitchen, open: [Kind], bumps: [Bump]) {

@@ -112,11 +112,11 @@ test "the cook walks up to a wall that they'd have to reach from, or stays put i
   expect reel.last().impact.map(cell_at) == Cell { x: wall.0, y: wall.1 }
 }
 
-// The cook sets off unless there's nowhere to stand.
-fn blocked_walk(kitchen: Kitchen, dinner: Dinner) -> Walk? {
+// The cook sets off unless there's nowhere to stand, or no way up to a wall that's blamed.
+fn blocked_walk(dinner: Dinner) -> Walk? {
   match try dinner.failure?.trouble {
-    :no_way_to_station(blocked) if not kitchen.room.is_wall(try blocked.route.last()) => blocked
-    :out_of_reach(_, blocked) => blocked
+    :no_way_to_station(blocked) if blocked.in_the_way != [Thing.wall] => blocked
+    :out_of_reach(_, blocked) if blocked.route.size > 1 => blocked
     else => none
   }
 }
@@ -133,7 +133,7 @@ fn planned_track(kitchen: Kitchen, dinner: Dinner) -> List<Cell> {
     for errand in scene.errands { track.extend(errand + errand.reversed()) }
   }
 
-  if blocked_walk(kitchen, dinner) is some(blocked) {
+  if blocked_walk(dinner) is some(blocked) {
     for cell in blocked.route[1..] {
       if is_on_any(kitchen, blocked.in_the_way, cell) { break }
       track.push(cell)
@@ -157,9 +157,12 @@ test "the film of each near miss follows the cook's route, and ends on something
     impact = last.impact else continue
     if failure.trouble is :bumped(bumps) {
       expect bumps.any(bump => is_touching(kitchen, bump, impact))
-    } else if blocked_walk(kitchen, dinner) is some(blocked) {
+    } else if blocked_walk(dinner) is some(blocked) {
       expect is_on_any(kitchen, blocked.in_the_way, cell_at(impact))
       expect (impact - last.cook).length() < 35.0
+    } else if failure.trouble is :out_of_reach(kind, blocked) {
+      expect blocked.in_the_way == [Thing.wall] and kitchen.room.is_wall(cell_at(impact))
+      expect door_of(kitchen, kind) is some(door) and door.reaching_cells().has(cell_at(impact))
     }
   }
 }
