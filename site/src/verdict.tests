@@ -78,3 +78,14 @@ test "a station that faces a pillar blames only the wall, though units have cut 
   expect place_drawn(tab, "cook") == "translate(270 330)"
   expect place_drawn(tab, "impact") == "translate(180 210)"
 }
+
+test "one unit that plugs the aisle is blamed, and not two that the cook might go through instead" {
+  tab = open_changed(:roast, [at(:hob, 4, 4, facing: :north)])
+  expect cook_quickly(tab)
+    == "Stopped at step 1: Scrub the carrots / The cook can't get to the sink. In the way: the hob."
+  expect outlined(tab) == [Kind.hob]
+
+  // The cook has come one pace in from the doorway, and the bump is on the hob's east side.
+  expect place_drawn(tab, "cook") == "translate(330 270)"
+  expect place_drawn(tab, "impact") == "translate(297 270)"
+}
