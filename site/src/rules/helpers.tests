@@ -8,8 +8,8 @@ pub fn at(kind: Kind, x: Int, y: Int, facing: Direction = :south, hinge: Side = 
   Unit { kind, corner: Cell { x, y }, facing, hinge }
 }
 
-pub fn fitted(plan: Str, units: [Unit]) -> Kitchen {
-  var kitchen = Kitchen(Room.from_plan(plan))
+pub fn fitted(plan: Str, units: [Unit], fixed: [Kind] = []) -> Kitchen {
+  var kitchen = Kitchen(Room.from_plan(plan), fixed: fixed)
   for unit in units { expect kitchen.put(unit) }
   kitchen
 }

@@ -3,7 +3,12 @@ import ./grid { Cell, clockwise, opposite }
 import ./room { Room }
 import ./unit { Kind, Unit }
 
-pub type Kitchen { pub readonly room: Room, pub readonly units: Map<Kind, Unit> }
+// The units that are `fixed` are those that the player can't move.
+pub type Kitchen {
+  pub readonly room: Room,
+  pub readonly fixed: List<Kind>,
+  pub readonly units: Map<Kind, Unit>,
+}
   claim every kind, unit in @units { unit.kind == kind }
   // Units stand on whole cells of the floor, and never on the same one.
   claim every _, unit in @units {
@@ -15,7 +20,7 @@ pub type Kitchen { pub readonly room: Room, pub readonly units: Map<Kind, Unit> 
     every other_kind, other in @units { kind == other_kind or not unit.overlaps(other) }
   }
 
-pub fn Kitchen.new(room: Room) -> Kitchen { Kitchen { room, units: Map() } }
+pub fn Kitchen.new(room: Room, fixed: [Kind] = []) -> Kitchen { Kitchen { room, fixed, units: Map() } }
 
 // A unit doesn't get in its own way, since it leaves its old place when it's put in a new one.
 pub fn Kitchen.has_room_for(self, unit: Unit) -> Bool {
@@ -39,7 +44,7 @@ pub fn Kitchen.put(edit self, unit: Unit) -> ignorable Bool {
     kind == unit.kind or @units.get(kind) == (old @units).get(kind)
   }
 
-  claim @room == old @room
+  claim @room == old @room and @fixed == old @fixed
 
   if not @has_room_for(unit) { return false }
   @units[unit.kind] = unit
@@ -52,7 +57,7 @@ pub fn Kitchen.remove(edit self, kind: Kind) {
     other == kind or @units.get(other) == (old @units).get(other)
   }
 
-  claim @room == old @room
+  claim @room == old @room and @fixed == old @fixed
 
   _ = @units.swap_remove(kind)
 }

@@ -20,6 +20,11 @@ pub fn Thing.is_on(self, kitchen: Kitchen, cell: Cell) -> Bool {
   }
 }
 
+// A fixed unit's door doesn't count, since it can be hung on the other side.
+fn Thing.is_fixed(self, kitchen: Kitchen) -> Bool {
+  self == :wall or (self is :unit(kind) and kitchen.fixed.has(kind))
+}
+
 // All that's solid while these doors are open, with the hardest to move first.
 pub fn solid_things(open: [Kind]) -> List<Thing> {
   claim every thing: Thing {
@@ -126,6 +131,40 @@ spec fn misses(kitchen: Kitchen, route: [Cell], thing: Thing) -> Bool {
   every i in 1..route.size { not thing.is_on(kitchen, route[i]) }
 }
 
+// No other route keeps clear of more that's fixed, or of as much and runs into fewer things in all.
+spec fn meets_fewest(
+  kitchen: Kitchen,
+  solid: [Thing],
+  start: Cell,
+  goals: [Cell],
+  route: [Cell],
+) -> Bool {
+  opaque
+
+  every other: List<Cell> {
+    if is_route(other, start, goals, kitchen.room.cells())
+        and meets_no_more_fixed(kitchen, solid, other, route) {
+      meets_no_more_fixed(kitchen, solid, route, other)
+        and count_met(kitchen, solid, route) <= count_met(kitchen, solid, other)
+    }
+  }
+}
+
+spec fn meets_no_more_fixed(
+  kitchen: Kitchen,
+  solid: [Thing],
+  route: [Cell],
+  other: [Cell],
+) -> Bool {
+  every thing in solid {
+    if thing.is_fixed(kitchen) and misses(kitchen, other, thing) { misses(kitchen, route, thing) }
+  }
+}
+
+spec fn count_met(kitchen: Kitchen, things: [Thing], route: [Cell]) -> Int {
+  things.count(thing => not misses(kitchen, route, thing))
+}
+
 spec fn are_all_wall(kitchen: Kitchen, cells: [Cell]) -> Bool {
   every cell in cells { kitchen.room.is_wall(cell) }
 }
@@ -158,6 +197,9 @@ pub fn walk(kitchen: Kitchen, open: [Kind], start: Cell, goals: [Cell]) -> Walk 
 
   // Nothing is named that the cook could have walked round, even with the others moved away.
   claim are_all_wall(kitchen, goals) or is_least_blocked(kitchen, solid, start, goals, result.route)
+
+  // Nor would fewer things clear a way, except by moving the wall or a fixed unit.
+  claim are_all_wall(kitchen, goals) or meets_fewest(kitchen, solid, start, goals, result.route)
 
   things = solid_things(open)
   free = free_cells(kitchen, things)

@@ -21,7 +21,7 @@ pub fn Puzzle.allows(self, unit: Unit) -> Bool {
 // The kitchen with as many of these units as are allowed and fit. They may come from the browser's
 // storage, so none is trusted.
 pub fn Puzzle.kitchen_with(self, units: [Unit]) -> Kitchen {
-  var kitchen = Kitchen(Room.from_plan(@plan))
+  var kitchen = Kitchen(Room.from_plan(@plan), fixed: @fixed)
   for unit in @answer {
     if @fixed.has(unit.kind) { kitchen.put(Unit { ..unit, hinge: :left }) }
   }
