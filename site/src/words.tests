@@ -14,7 +14,7 @@ const plan = """
 
 fn story(units: [Unit], open: [Kind], room: Str = plan) -> Text {
   step = Step { words: "", station: :hob, open }
-  failure = cook(fitted(room, units), [step]).failure else return "served"
+  failure = cook(fitted(room, units, fixed: [:cat]), [step]).failure else return "served"
   explain(step, failure.trouble).join(" ")
 }
 

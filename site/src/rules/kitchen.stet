@@ -20,7 +20,9 @@ pub type Kitchen {
     every other_kind, other in @units { kind == other_kind or not unit.overlaps(other) }
   }
 
-pub fn Kitchen.new(room: Room, fixed: [Kind] = []) -> Kitchen { Kitchen { room, fixed, units: Map() } }
+pub fn Kitchen.new(room: Room, fixed: [Kind] = []) -> Kitchen {
+  Kitchen { room, fixed, units: Map() }
+}
 
 // A unit doesn't get in its own way, since it leaves its old place when it's put in a new one.
 pub fn Kitchen.has_room_for(self, unit: Unit) -> Bool {

@@ -206,6 +206,8 @@ pub fn walk(kitchen: Kitchen, open: [Kind], start: Cell, goals: [Cell]) -> Walk 
   if find_route(start, goals, free) is some(route) {
     prove every thing in solid { not thing.is_across(kitchen, route) }
     proof free_route_is_safe(kitchen, open, start, goals, route)
+    proof clear_route_meets_fewest(kitchen, solid, start, goals, route)
+    proof fewest_is_least_blocked(kitchen, solid, start, goals, route)
     return Walk { route, in_the_way: [] }
   }
 
@@ -215,6 +217,7 @@ pub fn walk(kitchen: Kitchen, open: [Kind], start: Cell, goals: [Cell]) -> Walk 
   }
 
   route = least_blocked_route(kitchen, things, start, goals)
+  proof fewest_is_least_blocked(kitchen, solid, start, goals, route)
   prove not is_route(route, start, goals, free)
   prove any i in 1..route.size { not free.has(route[i]) }
   Walk { route, in_the_way: things.filter(thing => thing.is_across(kitchen, route)) }
@@ -250,55 +253,151 @@ proof fn free_route_is_safe(
   }
 }
 
-// Goes round each thing in turn if that's still possible, and so goes through only those that
-// would have to move.
-fn least_blocked_route(kitchen: Kitchen, solid: [Thing], start: Cell, goals: [Cell]) -> List<Cell> {
-  claim is_route(result, start, goals, kitchen.room.cells())
-  claim is_least_blocked(kitchen, solid, start, goals, result)
+proof fn clear_route_meets_fewest(
+  kitchen: Kitchen,
+  solid: [Thing],
+  start: Cell,
+  goals: [Cell],
+  route: [Cell],
+) {
+  require avoids(kitchen, route, solid)
 
-  var route = find_route(start, goals, kitchen.room.cells()) else panic("the goal is off the plan")
-  var avoided = List<Thing>()
-  for index, thing in solid {
-    invariant is_route(route, start, goals, kitchen.room.cells())
-    invariant avoids(kitchen, route, avoided) and every it in avoided { solid.has(it) }
-    invariant every done in solid[..index] {
-      avoided.has(done) or is_unavoidable(kitchen, done, start, goals, avoided)
-    }
+  claim meets_fewest(kitchen, solid, start, goals, route)
 
-    if route_round(kitchen, copy avoided + [thing], start, goals) is some(way_round) {
-      avoided.push(thing)
-      route = way_round
-    } else {
-      prove is_unavoidable(kitchen, thing, start, goals, avoided)
-    }
-  }
-
-  // These steps keep the proof quick.
-  prove every thing in solid {
-    misses(kitchen, route, thing) or is_unavoidable(kitchen, thing, start, goals, avoided)
-  }
-
-  prove every other: List<Cell> {
-    if meets_no_more(kitchen, solid, other, route) { avoids(kitchen, other, avoided) }
-  }
-
-  route
+  prove count_met(kitchen, solid, route) == 0
 }
 
-// A route that keeps clear of these things, and may go through any others.
-fn route_round(kitchen: Kitchen, things: [Thing], start: Cell, goals: [Cell]) -> List<Cell>? {
-  spec cells = kitchen.room.cells()
+// A route that ran into only some of the same things would run into fewer.
+proof fn fewest_is_least_blocked(
+  kitchen: Kitchen,
+  solid: [Thing],
+  start: Cell,
+  goals: [Cell],
+  route: [Cell],
+) {
+  require meets_fewest(kitchen, solid, start, goals, route)
+
+  claim is_least_blocked(kitchen, solid, start, goals, route)
+
+  prove every other: List<Cell> {
+    if is_route(other, start, goals, kitchen.room.cells())
+        and meets_no_more(kitchen, solid, other, route) {
+      meets_no_more(kitchen, solid, route, other)
+    }
+  } by {
+    some_is_fewer(kitchen, solid, other, route)
+  }
+}
+
+proof fn some_is_fewer(kitchen: Kitchen, things: [Thing], route: [Cell], other: [Cell]) {
+  require meets_no_more(kitchen, things, route, other)
+
+  claim count_met(kitchen, things, route) <= count_met(kitchen, things, other)
+  claim count_met(kitchen, things, route) < count_met(kitchen, things, other)
+    or meets_no_more(kitchen, things, other, route)
+
+  if things.size > 0 { some_is_fewer(kitchen, things[1..], route, other) }
+}
+
+// Keeps clear of the wall and the fixed units if it can, and then goes through as little as it can.
+fn least_blocked_route(kitchen: Kitchen, solid: [Thing], start: Cell, goals: [Cell]) -> List<Cell> {
+  claim is_route(result, start, goals, kitchen.room.cells())
+  claim meets_fewest(kitchen, solid, start, goals, result)
+
+  spared = fixed_things_to_spare(kitchen, solid, start, goals)
+  free = free_cells(kitchen, spared)
+  for allowance in 0..=solid.size {
+    invariant every other: List<Cell> {
+      if is_route(other, start, goals, free) { count_met(kitchen, solid, other) >= allowance }
+    }
+
+    if route_through(kitchen, solid, allowance, start, goals, free) is some(route) {
+      prove avoids(kitchen, route, spared)
+      prove every other: List<Cell> {
+        if is_route(other, start, goals, kitchen.room.cells())
+            and meets_no_more_fixed(kitchen, solid, other, route) {
+          avoids(kitchen, other, spared) and is_route(other, start, goals, free)
+        }
+      }
+
+      return route
+    }
+  }
+
+  panic("the goal is off the plan")
+}
+
+// Goes round the wall and then each fixed unit in turn, if that's still possible.
+fn fixed_things_to_spare(
+  kitchen: Kitchen,
+  solid: [Thing],
+  start: Cell,
+  goals: [Cell],
+) -> List<Thing> {
+  claim every thing in result { solid.has(thing) and thing.is_fixed(kitchen) }
+  claim every thing in solid {
+    if thing.is_fixed(kitchen) {
+      result.has(thing) or is_unavoidable(kitchen, thing, start, goals, result)
+    }
+  }
+
+  var spared = List<Thing>()
+  for index, thing in solid {
+    invariant every it in spared { solid.has(it) and it.is_fixed(kitchen) }
+    invariant every done in solid[..index] {
+      if done.is_fixed(kitchen) {
+        spared.has(done) or is_unavoidable(kitchen, done, start, goals, spared)
+      }
+    }
+
+    if not thing.is_fixed(kitchen) { continue }
+    if has_way_round(kitchen, copy spared + [thing], start, goals) {
+      spared.push(thing)
+    } else {
+      prove is_unavoidable(kitchen, thing, start, goals, spared)
+    }
+  }
+
+  spared
+}
+
+// Whether some route keeps clear of these things, though it may go through any others.
+fn has_way_round(kitchen: Kitchen, things: [Thing], start: Cell, goals: [Cell]) -> Bool {
+  claim result == any route: List<Cell> {
+    is_route(route, start, goals, kitchen.room.cells()) and avoids(kitchen, route, things)
+  }
+
+  find_route(start, goals, free_cells(kitchen, things)) is not none
+}
+
+// A route among the free cells that runs into no more than `allowance` of the things. Given the
+// choice, it spares those that are listed first.
+fn route_through(
+  kitchen: Kitchen,
+  things: [Thing],
+  allowance: Size,
+  start: Cell,
+  goals: [Cell],
+  free: [Cell],
+) -> List<Cell>? {
   claim if result is some(route) {
-    is_route(route, start, goals, cells) and avoids(kitchen, route, things)
+    is_route(route, start, goals, free) and count_met(kitchen, things, route) <= allowance
   }
 
   claim if result is none {
     every route: List<Cell> {
-      if is_route(route, start, goals, cells) { not avoids(kitchen, route, things) }
+      if is_route(route, start, goals, free) { count_met(kitchen, things, route) > allowance }
     }
   }
 
-  find_route(start, goals, free_cells(kitchen, things))
+  thing = things.first() else return find_route(start, goals, free)
+  clear = free.filter(cell => not thing.is_on(kitchen, cell))
+  if route_through(kitchen, things[1..], allowance, start, goals, clear) is some(way_round) {
+    return way_round
+  }
+
+  if allowance == 0 or not free.any(cell => thing.is_on(kitchen, cell)) { return none }
+  route_through(kitchen, things[1..], allowance - 1, start, goals, free)
 }
 
 spec fn avoids(kitchen: Kitchen, route: [Cell], things: [Thing]) -> Bool {
