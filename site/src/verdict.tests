@@ -89,3 +89,17 @@ test "one unit that plugs the aisle is blamed, and not two that the cook might g
   expect place_drawn(tab, "cook") == "translate(330 270)"
   expect place_drawn(tab, "impact") == "translate(297 270)"
 }
+
+test "a station that's in the way of its own front is called itself" {
+  (hob, things) = each(
+    (at(:hob, 3, 2, facing: :west), "the hob itself"),
+    (at(:hob, 4, 2), "the hob itself and the oven"),
+  )
+  expect cook_quickly(open_changed(:pancakes, [hob]))
+    == "Stopped at step 1: Sift the flour / The cook can't get to the hob. In the way: {things}."
+}
+
+test "the back door can be in the way of the back doorstep" {
+  expect cook_quickly(open_changed(:roast, [at(:back_door, 4, 0)]))
+    == "Stopped at step 3: Let the smoke out / The cook can't get to the back doorstep. In the way: the back door."
+}
