@@ -95,26 +95,37 @@ fn expect_whole_story(step: Step, trouble: Trouble) {
   sentences = explain(step, trouble)
   match trouble {
     :unfitted(kinds) =>
-      expect_list(sentences, "Still waiting to be fitted: ", kinds.map(kind => Thing.unit(kind)))
+      expect_list(sentences, "Still waiting to be fitted: ", kinds.map(kind => spoken(:unit(kind))))
     :no_way_to_station(blocked) if blocked.in_the_way == [Thing.wall] => {
       expect sentences
         == ["The {step.station.label} faces the wall, so the cook has nowhere to stand."]
     }
-    :no_way_to_station(blocked) => {
-      expect sentences[0] == "The cook can't get to the {step.station.label}."
-      expect_list(sentences[1..], "In the way: ", blocked.in_the_way)
-    }
-    :out_of_reach(kind, blocked) => {
-      expect sentences[0] == "The cook can't get to the open {kind.label}."
-      expect_list(sentences[1..], "In the way: ", blocked.in_the_way)
-    }
+    :no_way_to_station(blocked) =>
+      expect_blocked_walk(sentences, step.station, "the {step.station.label}", blocked)
+    :out_of_reach(kind, blocked) =>
+      expect_blocked_walk(sentences, kind, "the open {kind.label}", blocked)
     :bumped(bumps) => expect_bumps(sentences, bumps)
   }
 }
 
-fn expect_list(sentences: [Text], opening: Str, things: [Thing]) {
+fn expect_blocked_walk(sentences: [Text], goal: Kind, usual_name: Str, blocked: Walk) {
+  // Whatever the words are, nothing may be said to be in its own way.
+  place = sentences[0].replace("The cook can't get to ", "").replace("open ", "").replace(".", "")
+  expect not names_in(sentences[1].replace("In the way: ", "")).has(place)
+
+  is_back_door = goal == :back_door
+  expect sentences[0]
+    == "The cook can't get to {if is_back_door { "the back doorstep" } else { usual_name }}."
+  names = blocked.in_the_way.map(thing => {
+    if thing == :unit(goal) and not is_back_door { "{spoken(thing)} itself" } else { spoken(thing) }
+  })
+
+  expect_list(sentences[1..], "In the way: ", names)
+}
+
+fn expect_list(sentences: [Text], opening: Str, names: [Text]) {
   expect sentences.size == 1 and sentences[0].starts_with(opening)
-  expect names_in(sentences[0][opening.size..]) == Set.of(things.map(spoken)).keys()
+  expect names_in(sentences[0][opening.size..]) == Set.of(names).keys()
 }
 
 // Each bump is told, and nothing is told twice. A clash of two doors may be told of either.
