@@ -28,29 +28,39 @@ fn name_of(thing: Thing) -> Text {
   }
 }
 
-// The back door and its gap in the wall go by one name, which is only said once.
-fn names_of(things: [Thing]) -> Text {
+// The back door and its gap in the wall go by one name, which is only said once. `goal` is a unit
+// that the cook has been said to be heading for.
+fn names_of(things: [Thing], goal: Kind? = none) -> Text {
   var names = List<Text>()
-  for thing in things { names.push_unique(name_of(thing)) }
+  for thing in things {
+    is_goal = thing is :unit(kind) and goal == kind
+    names.push_unique(if is_goal { "{name_of(thing)} itself" } else { name_of(thing) })
+  }
+
   listed(names)
 }
 
 // Says what went wrong in a step, and names each thing that's to blame.
 pub fn explain(step: Step, trouble: Trouble) -> List<Text> {
   station = step.station.label
-  things = names_of(trouble.things())
+  things = trouble.things()
   match trouble {
-    :unfitted(_) => ["Still waiting to be fitted: {things}."]
-    :no_way_to_station(_) if trouble.things() == [Thing.wall] => [
+    :unfitted(_) => ["Still waiting to be fitted: {names_of(things)}."]
+    :no_way_to_station(_) if things == [Thing.wall] => [
       "The {station} faces the wall, so the cook has nowhere to stand.",
     ]
-    :no_way_to_station(_) => ["The cook can't get to the {station}.", "In the way: {things}."]
-    :out_of_reach(kind, _) => [
-      "The cook can't get to the open {kind.label}.",
-      "In the way: {things}.",
-    ]
+    :no_way_to_station(_) => explain_walk(step.station, "the {station}", things)
+    :out_of_reach(kind, _) => explain_walk(kind, "the open {kind.label}", things)
     :bumped(bumps) => step.open.filter_map(door => explain_bumps(door, bumps))
   }
+}
+
+fn explain_walk(goal: Kind, place: Str, things: [Thing]) -> List<Text> {
+  if goal == :back_door {
+    return ["The cook can't get to the back doorstep.", "In the way: {names_of(things)}."]
+  }
+
+  ["The cook can't get to {place}.", "In the way: {names_of(things, goal: goal)}."]
 }
 
 fn explain_bumps(door: Kind, bumps: [Bump]) -> Text? {
