@@ -1,5 +1,5 @@
 // What the page says of a failed dinner, and which units it outlines.
-import test_tabs { BrowserTab, css }
+import test_tabs { BoundingBox, BrowserTab, css, wait }
 import ./helpers { cook_quickly, open_kitchen }
 import ./menu { Dish }
 import ./rules/helpers as layouts { at }
@@ -102,4 +102,20 @@ test "a station that's in the way of its own front is called itself" {
 test "the back door can be in the way of the back doorstep" {
   expect cook_quickly(open_changed(:roast, [at(:back_door, 4, 0)]))
     == "Stopped at step 3: Let the smoke out / The cook can't get to the back doorstep. In the way: the back door."
+}
+
+// A page test can't see a colour, so test/outlines.py calls this and reads the picture. It returns
+// where the fridge and the cupboard are in it.
+fn photograph_a_bump(is_dark: Bool, name: Str) -> List<BoundingBox> {
+  tab = open_changed(:toast, [at(:fridge, 1, 1, hinge: :left)])
+  tab.set_dark_mode(is_dark)
+  expect cook_quickly(tab)
+    == "Stopped at step 2: Butter it to the edges / The fridge door hits the wall."
+  expect outlined(tab) == [Kind.fridge]
+
+  // The board would otherwise still be shaking.
+  tab.set_reduced_motion(true)
+  wait(1s)
+  tab.screenshot(name)
+  [Kind.fridge, :cupboard].map(kind => tab.bounding_box(css("#unit-{kind.name} .body")))
 }
