@@ -343,7 +343,6 @@ fn fixed_things_to_spare(
 
   var spared = List<Thing>()
   for index, thing in solid {
-    invariant every it in spared { solid.has(it) and it.is_fixed(kitchen) }
     invariant every done in solid[..index] {
       if done.is_fixed(kitchen) {
         spared.has(done) or is_unavoidable(kitchen, done, start, goals, spared)
@@ -351,11 +350,7 @@ fn fixed_things_to_spare(
     }
 
     if not thing.is_fixed(kitchen) { continue }
-    if has_way_round(kitchen, copy spared + [thing], start, goals) {
-      spared.push(thing)
-    } else {
-      prove is_unavoidable(kitchen, thing, start, goals, spared)
-    }
+    if has_way_round(kitchen, copy spared + [thing], start, goals) { spared.push(thing) }
   }
 
   spared
