@@ -131,7 +131,8 @@ spec fn misses(kitchen: Kitchen, route: [Cell], thing: Thing) -> Bool {
   every i in 1..route.size { not thing.is_on(kitchen, route[i]) }
 }
 
-// No other route keeps clear of more that's fixed, or of as much and runs into fewer things in all.
+// No other route runs into only some of the fixed things that this one does, or into the same ones
+// and fewer things in all.
 spec fn meets_fewest(
   kitchen: Kitchen,
   solid: [Thing],
