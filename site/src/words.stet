@@ -31,10 +31,11 @@ fn name_of(thing: Thing) -> Text {
 // The back door and its gap in the wall go by one name, which is only said once. `goal` is a unit
 // that the cook has been said to be heading for.
 fn names_of(things: [Thing], goal: Kind? = none) -> Text {
+  itself = if goal == :drawers { "themselves" } else { "itself" }
   var names = List<Text>()
   for thing in things {
     is_goal = thing is :unit(kind) and goal == kind
-    names.push_unique(if is_goal { "{name_of(thing)} itself" } else { name_of(thing) })
+    names.push_unique(if is_goal { "{name_of(thing)} {itself}" } else { name_of(thing) })
   }
 
   listed(names)

@@ -71,6 +71,14 @@ test "a station that faces a pillar is told just that, though the pillar is cut 
     == "The hob faces the wall, so the cook has nowhere to stand."
 }
 
+test "drawers that are in the way of a walk to them are themselves" {
+  blocked = Walk { route: [], in_the_way: [:unit(:drawers)] }
+  expect explain(
+    Step { words: "", station: :hob, open: [:drawers] },
+    :out_of_reach(:drawers, blocked),
+  ) == ["The cook can't get to the open drawers.", "In the way: the drawers themselves."]
+}
+
 // The player's name for each thing, written out again so that a slip in the code's will show.
 fn spoken(thing: Thing) -> Text {
   match thing {
@@ -117,6 +125,7 @@ fn expect_blocked_walk(sentences: [Text], goal: Kind, usual_name: Str, blocked: 
   expect sentences[0]
     == "The cook can't get to {if is_back_door { "the back doorstep" } else { usual_name }}."
   names = blocked.in_the_way.map(thing => {
+    if thing == :unit(goal) and goal == :drawers { return "the drawers themselves" }
     if thing == :unit(goal) and not is_back_door { "{spoken(thing)} itself" } else { spoken(thing) }
   })
 
