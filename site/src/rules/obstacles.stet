@@ -386,6 +386,7 @@ fn route_through(
     }
   }
 
+  if needs_more_than(kitchen, things, allowance, start, goals, free) { return none }
   thing = things.first() else return find_route(start, goals, free)
   clear = free.filter(cell => not thing.is_on(kitchen, cell))
   if route_through(kitchen, things[1..], allowance, start, goals, clear) is some(way_round) {
@@ -394,6 +395,34 @@ fn route_through(
 
   if allowance == 0 or not free.any(cell => thing.is_on(kitchen, cell)) { return none }
   route_through(kitchen, things[1..], allowance - 1, start, goals, free)
+}
+
+// Whether every route among the free cells runs into more than `allowance` of the things. It only
+// weighs those that a route has met, which keeps a crowded kitchen from having every choice tried.
+fn needs_more_than(
+  kitchen: Kitchen,
+  things: [Thing],
+  allowance: Size,
+  start: Cell,
+  goals: [Cell],
+  free: [Cell],
+) -> Bool {
+  claim if result {
+    every route: List<Cell> {
+      if is_route(route, start, goals, free) { count_met(kitchen, things, route) > allowance }
+    }
+  }
+
+  shortest = find_route(start, goals, free) else return true
+  met = things.filter(it => it.is_across(kitchen, shortest))
+  if met.size <= allowance { return false }
+
+  // Any route either goes round this thing, or spends one of its allowance on it.
+  thing = met[0]
+  others = things.filter(it => it != thing)
+  clear = free.filter(cell => not thing.is_on(kitchen, cell))
+  needs_more_than(kitchen, others, allowance, start, goals, clear)
+    and (allowance == 0 or needs_more_than(kitchen, others, allowance - 1, start, goals, free))
 }
 
 spec fn avoids(kitchen: Kitchen, route: [Cell], things: [Thing]) -> Bool {

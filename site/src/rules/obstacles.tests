@@ -4,6 +4,7 @@ import ./dinner { cook }
 import ./grid { Direction }
 import ./helpers { at, fitted, near_misses }
 import ./puzzle { Puzzle }
+import ./scene { Step }
 import ./unit { Side, Unit }
 
 const galley = """
@@ -132,6 +133,41 @@ test "the same goes for kitchens whose units are strewn anywhere" (dish: Dish, s
 
     expect_fair_blame(puzzle, kitchen)
   }
+}
+
+// A search of the largest rooms found this, as one with a great deal in the way.
+const maze = Puzzle {
+  plan: """
+    #########
+    ###...#.#
+    #.##....#
+    #..#.#.##
+    #....#..#
+    #######.#
+    ##...#..#
+    #.......#
+    #@#######
+    """,
+  steps: [Step { words: "", station: :hob, open: [:oven, :cupboard, :larder] }],
+  answer: [
+    at(:fridge, 4, 3, facing: :west),
+    at(:oven, 3, 4, facing: :east),
+    at(:cupboard, 2, 7, facing: :east, hinge: :right),
+    at(:freezer, 4, 7, facing: :west),
+    at(:larder, 7, 5, facing: :east),
+    at(:drawers, 6, 2, facing: :west),
+    at(:dishwasher, 4, 2, facing: :east),
+    at(:worktop, 1, 7, facing: :east),
+    at(:hob, 1, 3, facing: :north),
+    at(:sink, 6, 6, facing: :east),
+    at(:cat, 7, 4),
+  ],
+}
+
+test "in a maze that every unit blocks, every unit is named" {
+  kitchen = fitted(maze.plan, maze.answer)
+  expect cook(kitchen, maze.steps).failure?.trouble.things().size == 11
+  expect_fair_blame(maze, kitchen)
 }
 
 test "a door hits the wall, a unit or the cook" {
