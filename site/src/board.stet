@@ -3,7 +3,7 @@ import ./game
 import ./hand
 import ./picture/cook_art { Cook, Impact }
 import ./picture/dish_art { Servings }
-import ./picture/layout { centre_of, length_of, picture_size, tray_scale }
+import ./picture/layout { centre_of, length_of }
 import ./picture/room_art { RoomPlan, Tray }
 import ./picture/unit_art { Arc, At, Footprints, Oriented, Padlock, UnitArt }
 import ./rules/unit { Kind, Unit }
@@ -26,14 +26,14 @@ live tray_label = if service.is_served {
 
 pub view Board() {
   live room = game.kitchen.room
-  live size = picture_size(@room)
+  live size = hand.tray.picture_size()
   live kinds = game.puzzle.answer.map(unit => unit.kind)
   live units = @kinds.filter_map(kind => shown(kind))
 
   <svg
     id="board"
     key={game.dish}
-    viewBox="0 0 {@size.x} {@size.y}"
+    viewBox="{hand.tray.corner.x} 0 {@size.x} {@size.y}"
     role="group"
     aria-label="The kitchen"
     class.dragging={hand.dragged is not none}
@@ -43,8 +43,8 @@ pub view Board() {
     on.pointercancel={hand.let_go()}
   >
     <RoomPlan room={@room}/>
-    <Tray room={@room} label={@tray_label}/>
-    if service.is_served { <Servings dish={game.dish} room={@room}/> }
+    <Tray tray={hand.tray} label={@tray_label}/>
+    if service.is_served { <Servings dish={game.dish} tray={hand.tray}/> }
     <g class="on-floor">
       for unit in @units key unit.kind { <Sweep unit={unit}/> }
     </g>
@@ -100,8 +100,8 @@ view Piece(kind: Kind) {
     on.keydown.space.prevent={activate()}
   >
     <At
-      point={@fitted.map(centre_of) else hand.place_on_tray(kind)}
-      scale={if @fitted is none { tray_scale } else { 1.0 }}
+      point={@fitted.map(centre_of) else hand.tray.places[kind]}
+      scale={if @fitted is none { hand.tray.scale } else { 1.0 }}
     >
       <UnitArt unit={@unit} openness={service.frame.openness(kind)}/>
       if game.is_fixed(kind) and kind is not :cat | :back_door { <Padlock unit={@unit}/> }

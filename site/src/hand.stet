@@ -1,8 +1,6 @@
 // Picking, tapping and dragging units with a mouse or a finger.
 import ./game
-import ./picture/layout {
-  Point, cell_at, centre_of, length_of, point_of, snapped_to, tile, tray_place, tray_top,
-}
+import ./picture/layout { Point, cell_at, centre_of, plan_tray, point_of, snapped_to }
 import ./rules/grid { Cell }
 import ./rules/placing { facing_the_room }
 import ./rules/unit { Kind, Unit }
@@ -24,6 +22,8 @@ pub data Grab {
 
 var grab: Grab? = none
 
+pub live tray = plan_tray(game.kitchen.room, game.puzzle.delivered())
+
 pub live dragged: Grab? = if @grab is some(held) and held.is_drag { held } else { none }
 
 // Where the dragged unit would go if it were dropped now.
@@ -42,29 +42,19 @@ fn settled(unit: Unit, point: Point) -> Unit {
 // A unit as it stands on the tray, where its cell means nothing.
 pub fn unfitted(kind: Kind) -> Unit { Unit { kind, corner: Cell { x: 0, y: 0 } } }
 
-pub fn place_on_tray(kind: Kind) -> Point {
-  tray_place(game.kitchen.room, game.puzzle.delivered(), kind)
-}
-
 // The unit that's at a point, in the room or on the tray, and its centre.
 fn unit_at(point: Point) -> (Unit, Point)? {
   if game.kitchen.units.values().first_where(unit => unit.occupies(cell_at(point))) is some(unit) {
     return (unit, centre_of(unit))
   }
 
-  kind = try game.puzzle.delivered().first_where(waiting => {
-    away = point - place_on_tray(waiting)
-    not game.kitchen.units.has(waiting)
-      and away.x.abs() < length_of(waiting) * 0.45
-      and away.y.abs() < tile / 2.0
-  })
-
-  (unfitted(kind), place_on_tray(kind))
+  kind = try @tray.kind_at(point)
+  if game.kitchen.units.has(kind) { none } else { (unfitted(kind), @tray.places[kind]) }
 }
 
 pub fn press(event: PointerEvent) {
   if event.button != 0 or @grab is not none { return }
-  point = point_of(event, game.kitchen.room)
+  point = point_of(event, @tray)
   (unit, centre) = unit_at(point) else return press_floor(point)
   was_selected = game.selected == unit.kind
   @grab = Grab {
@@ -93,7 +83,7 @@ fn press_floor(point: Point) {
 pub fn follow(event: PointerEvent) {
   held = @grab else return
   if held.pointer != event.id { return }
-  at = point_of(event, game.kitchen.room)
+  at = point_of(event, @tray)
   is_drag = held.is_drag or (at - held.start).length() > tap_distance
   if is_drag and game.is_fixed(held.unit.kind) {
     game.refuse_to_move(held.unit.kind)
@@ -117,7 +107,7 @@ pub fn tap_again() {
 }
 
 fn drop(held: Grab) {
-  if (held.at + held.offset).y > tray_top(game.kitchen.room) {
+  if (held.at + held.offset).y > @tray.corner.y {
     game.send_back(held.unit.kind)
   } else {
     game.put(target_of(held))

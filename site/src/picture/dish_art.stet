@@ -1,8 +1,7 @@
 // A finished dish, on its plate.
 import icons { Drawing, Icon }
 import ../menu { Dish }
-import ../rules/room { Room }
-import ./layout { picture_size, tray_top }
+import ./layout { TrayPlan }
 
 fn icon_for(dish: Dish) -> Drawing {
   match dish {
@@ -24,12 +23,10 @@ pub view Plate(dish: Dish) {
 }
 
 // The plates that slide onto the tray when dinner is served.
-pub view Servings(dish: Dish, room: Room) {
-  <g
-    class="servings"
-    transform="translate({picture_size(room).x / 2.0} {tray_top(room) + 47.0})"
-    aria-hidden="true"
-  >
+pub view Servings(dish: Dish, tray: TrayPlan) {
+  live middle = tray.corner + tray.size / 2.0
+
+  <g class="servings" transform="translate({@middle.x} {@middle.y + 5.0})" aria-hidden="true">
     for place in -2..=2 {
       <g transform="translate({place * 64} 0)">
         <g class="serving" style.animation-delay="{(2 - place) * 90}ms">

@@ -6,8 +6,6 @@ import ../rules/swing { cell_size }
 import ../rules/unit { Kind, Unit }
 
 pub const tile = F64(cell_size)
-pub const tray_height = 84.0
-pub const tray_scale = 0.8
 const tray_gap = 14.0
 
 pub data Point { x: F64 = 0.0, y: F64 = 0.0 }
@@ -36,29 +34,65 @@ pub fn degrees_inward(room: Room) -> F64 {
   if room.doorway.x == 0 { 270.0 } else if room.doorway.x == room.width - 1 { 90.0 } else { 180.0 }
 }
 
-pub fn tray_top(room: Room) -> F64 { F64(room.height) * tile }
+// The tray is as wide as the picture, and reaches its foot. It may stick out on both sides of the
+// room. Each delivered unit has its own place on it, which stays empty once the unit is fitted.
+pub data TrayPlan { corner: Point, size: Point, scale: F64, places: Map<Kind, Point> }
 
-pub fn picture_size(room: Room) -> Point {
-  Point { x: F64(room.width) * tile, y: tray_top(room) + tray_height }
+pub fn plan_tray(room: Room, delivered: [Kind]) -> TrayPlan {
+  // A deep room makes the whole picture smaller, so its delivery is drawn larger.
+  scale = 0.8 + 0.15 * F64(max(room.height - 7, 0))
+  (room_width, top) = (F64(room.width) * tile, F64(room.height) * tile)
+  rows = rows_of(delivered, scale, room_width)
+  row_height = tile * scale + 8.0
+
+  var places = Map<Kind, Point>(), width = room_width
+  for index, row in rows {
+    width = max(width, row_width(row, scale) + tray_gap)
+    var left = (room_width - row_width(row, scale)) / 2.0
+    for kind in row {
+      span = row_width([kind], scale)
+      places[kind] = Point { x: left + span / 2.0, y: top + 18.0 + (F64(index) + 0.5) * row_height }
+      left += span
+    }
+  }
+
+  TrayPlan {
+    corner: Point { x: (room_width - width) / 2.0, y: top },
+    size: Point { x: width, y: 28.0 + F64(rows.size) * row_height },
+    scale,
+    places,
+  }
 }
 
-// Each delivered unit has its own place on the tray, which stays empty once it's fitted.
-pub fn tray_place(room: Room, delivered: [Kind], kind: Kind) -> Point {
-  before = delivered[..delivered.find(kind) else panic("that wasn't delivered")]
-  left = (picture_size(room).x - tray_width(delivered)) / 2.0
-  Point { x: left + tray_width(before) + tray_width([kind]) / 2.0, y: tray_top(room) + 46.0 }
+// One row if that fits below the room, and otherwise two that are as even as can be.
+fn rows_of(kinds: [Kind], scale: F64, room_width: F64) -> List<List<Kind>> {
+  if row_width(kinds, scale) + tray_gap <= room_width { return [kinds] }
+  var cut = 1
+  while row_width(kinds[..cut], scale) < row_width(kinds[cut + 1..], scale) { cut += 1 }
+  [kinds[..cut], kinds[cut..]]
 }
 
-fn tray_width(kinds: [Kind]) -> F64 {
-  F64(kinds.sum(kind => Int(kind.width))) * tile * tray_scale + F64(kinds.size) * tray_gap
+fn row_width(kinds: [Kind], scale: F64) -> F64 {
+  kinds.sum(kind => length_of(kind) * scale + tray_gap)
+}
+
+pub fn TrayPlan.picture_size(self) -> Point { Point { x: @size.x, y: @corner.y + @size.y } }
+
+// The unit whose place a point is on.
+pub fn TrayPlan.kind_at(self, point: Point) -> Kind? {
+  @places.keys().first_where(kind => {
+    away = point - @places[kind]
+    away.x.abs() < length_of(kind) * (@scale + 0.1) / 2.0
+      and away.y.abs() < tile * @scale / 2.0 + 6.0
+  })
 }
 
 // Where a pointer is in the picture, which is centred in its element and may not fill it.
-pub fn point_of(event: PointerEvent, room: Room) -> Point {
-  size = picture_size(room)
+pub fn point_of(event: PointerEvent, tray: TrayPlan) -> Point {
+  size = tray.picture_size()
   scale = min(event.width / size.x, event.height / size.y)
   from_middle = Point { x: event.x - event.width / 2.0, y: event.y - event.height / 2.0 }
-  size / 2.0 + from_middle / scale
+  Point { x: tray.corner.x } + size / 2.0 + from_middle / scale
 }
 
 pub fn cell_at(point: Point) -> Cell {

@@ -1,6 +1,6 @@
 // The empty room and the tray, seen from above.
 import ../rules/room { Room }
-import ./layout { degrees_inward, middle_of, picture_size, tile, tray_height, tray_top }
+import ./layout { TrayPlan, degrees_inward, middle_of, tile }
 
 // The outer walls fill whole cells in the rules, but only this much of them is drawn.
 const wall_thickness = 16.0
@@ -41,11 +41,9 @@ view Doorway(room: Room) {
   </g>
 }
 
-pub view Tray(room: Room, label: Str) {
-  live width = picture_size(room).x
-
-  <g aria-hidden="true" transform="translate(0 {tray_top(room)})">
-    <rect class="tray" x="4" y="2" width={@width - 8.0} height={tray_height - 6.0} rx="12"/>
-    <text class="tray-label" x={@width / 2.0} y="15">{label}</text>
+pub view Tray(tray: TrayPlan, label: Str) {
+  <g aria-hidden="true" transform="translate({tray.corner.x} {tray.corner.y})">
+    <rect class="tray" x="4" y="2" width={tray.size.x - 8.0} height={tray.size.y - 6.0} rx="12"/>
+    <text class="tray-label" x={tray.size.x / 2.0} y="15">{label}</text>
   </g>
 }
