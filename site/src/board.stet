@@ -77,8 +77,9 @@ view Sweep(unit: Unit) {
 // A unit, which is either in the room or on the tray.
 view Piece(kind: Kind) {
   live fitted = shown(kind)
-  live unit = @fitted else hand.unfitted(kind)
-  live place = @fitted.map(describe) else "in the delivery"
+  live unit = @fitted else game.unfitted(kind)
+  live turned = if @unit.facing == :south { "" } else { ", facing {@unit.facing.name}" }
+  live place = @fitted.map(describe) else "in the delivery{@turned}"
 
   fn activate() {
     game.select(kind)
@@ -101,7 +102,7 @@ view Piece(kind: Kind) {
   >
     <At
       point={@fitted.map(centre_of) else hand.tray.places[kind]}
-      scale={if @fitted is none { hand.tray.scale } else { 1.0 }}
+      scale={if @fitted is none { hand.tray.scale_of(@unit) } else { 1.0 }}
     >
       <UnitArt unit={@unit} openness={service.frame.openness(kind)}/>
       if game.is_fixed(kind) and kind is not :cat | :back_door { <Padlock unit={@unit}/> }

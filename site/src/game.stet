@@ -2,9 +2,9 @@
 import extra/undo
 import ./menu { Dish }
 import ./progress
-import ./rules/grid { Direction }
+import ./rules/grid { Cell, Direction, clockwise }
 import ./rules/kitchen { Kitchen }
-import ./rules/placing { first_place, next_place }
+import ./rules/placing { first_place, first_place_facing, next_place }
 import ./rules/unit { Kind, Unit }
 import ./service
 
@@ -14,6 +14,9 @@ pub var kitchen = @puzzle.kitchen_with(progress.layout_of(@dish))
 pub var selected: Kind? = none
 pub var history = undo.History<Kitchen>.new()
 
+// The way that each wide unit faces on the tray, if it has been turned there.
+var turned_on_tray = Map<Kind, Direction>()
+
 // It's none while the selected unit is on the tray.
 pub live selected_unit: Unit? = if @selected is some(kind) {
   @kitchen.units.get(kind)
@@ -22,6 +25,7 @@ pub live selected_unit: Unit? = if @selected is some(kind) {
 }
 
 pub live can_move = @selected_unit is some(unit) and not is_fixed(unit.kind)
+pub live can_turn = @can_move or (@selected?.width == 2 and @selected_unit is none)
 pub live can_flip = @selected_unit is some(unit) and unit.kind.can_flip()
 pub live is_untouched = @kitchen == @puzzle.kitchen_with([])
 
@@ -33,6 +37,7 @@ pub fn open(chosen: Dish) {
   @kitchen = @puzzle.kitchen_with(progress.layout_of(chosen))
   progress.record_visit(chosen)
   @history.clear()
+  @turned_on_tray = Map()
   select(none)
   service.clear_up()
 }
@@ -53,6 +58,11 @@ pub fn select(kind: Kind?) {
 }
 
 pub fn is_fixed(kind: Kind) -> Bool { @puzzle.fixed.has(kind) }
+
+// A unit as it stands on the tray, where its cell means nothing.
+pub fn unfitted(kind: Kind) -> Unit {
+  Unit { kind, corner: Cell { x: 0, y: 0 }, facing: @turned_on_tray.get(kind) else :south }
+}
 
 pub fn put(unit: Unit) {
   var changed = copy @kitchen
@@ -82,7 +92,10 @@ fn refuse(why: Str) {
 }
 
 pub fn fit_anywhere(kind: Kind) {
-  if first_place(@kitchen, kind) is some(unit) {
+  if @turned_on_tray.get(kind) is some(facing)
+      and first_place_facing(@kitchen, kind, [facing]) is some(unit) {
+    put(unit)
+  } else if first_place(@kitchen, kind) is some(unit) {
     put(unit)
   } else {
     refuse("There's no room for the {kind.label}.")
@@ -90,7 +103,12 @@ pub fn fit_anywhere(kind: Kind) {
 }
 
 pub fn turn() {
-  if @selected_unit is some(unit) { put(@kitchen.turned(unit)) }
+  if @selected_unit is some(unit) {
+    put(@kitchen.turned(unit))
+  } else if @selected is some(kind) and @can_turn {
+    @turned_on_tray[kind] = clockwise(unfitted(kind).facing)
+    @refusal = none
+  }
 }
 
 pub fn flip() {

@@ -1,7 +1,6 @@
 // Picking, tapping and dragging units with a mouse or a finger.
 import ./game
 import ./picture/layout { Point, cell_at, centre_of, plan_tray, point_of, snapped_to }
-import ./rules/grid { Cell }
 import ./rules/placing { facing_the_room }
 import ./rules/unit { Kind, Unit }
 import ./service
@@ -39,9 +38,6 @@ fn settled(unit: Unit, point: Point) -> Unit {
   facing_the_room(game.kitchen.room, snapped_to(unit, point))
 }
 
-// A unit as it stands on the tray, where its cell means nothing.
-pub fn unfitted(kind: Kind) -> Unit { Unit { kind, corner: Cell { x: 0, y: 0 } } }
-
 // The unit that's at a point, in the room or on the tray, and its centre.
 fn unit_at(point: Point) -> (Unit, Point)? {
   if game.kitchen.units.values().first_where(unit => unit.occupies(cell_at(point))) is some(unit) {
@@ -49,7 +45,7 @@ fn unit_at(point: Point) -> (Unit, Point)? {
   }
 
   kind = try @tray.kind_at(point)
-  if game.kitchen.units.has(kind) { none } else { (unfitted(kind), @tray.places[kind]) }
+  if game.kitchen.units.has(kind) { none } else { (game.unfitted(kind), @tray.places[kind]) }
 }
 
 pub fn press(event: PointerEvent) {
@@ -74,7 +70,7 @@ fn press_floor(point: Point) {
   if game.selected is some(kind)
       and not game.kitchen.units.has(kind)
       and game.kitchen.room.floor.has(cell_at(point)) {
-    game.put(settled(unfitted(kind), point))
+    game.put(settled(game.unfitted(kind), point))
   } else {
     game.select(none)
   }
@@ -103,7 +99,7 @@ pub fn release(event: PointerEvent) {
 
 // A second tap turns a unit, or flips one that's fixed.
 pub fn tap_again() {
-  if game.can_move { game.turn() } else { game.flip() }
+  if game.can_turn { game.turn() } else { game.flip() }
 }
 
 fn drop(held: Grab) {

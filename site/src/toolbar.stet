@@ -7,7 +7,14 @@ live flipped_part = if game.selected == :sink { "basin" } else { "hinge" }
 
 fn advice_for_selection() -> Text {
   kind = game.selected else return "Drag a unit to move it, or pick it to turn and flip it."
-  if game.selected_unit is none { return "Drag the {kind.label} in, or choose a tile for it." }
+  if game.selected_unit is none {
+    if game.can_turn {
+      return "Drag the {kind.label} in, or tap it again to turn it."
+    }
+
+    return "Drag the {kind.label} in, or choose a tile for it."
+  }
+
   if game.can_move { return "Tap the {kind.label} again to turn it." }
   if kind == :cat { return "Shh. The cat is asleep." }
   if game.can_flip {
@@ -22,7 +29,7 @@ pub view Toolbar() {
     <p class="advice" class.refused={game.refusal is not none} aria-live="polite">{@advice}</p>
     <div role="group" aria-label="The unit that's picked">
       <button
-        disabled={not game.can_move}
+        disabled={not game.can_turn}
         data-tip="Turn clockwise"
         data-tip-keys="R"
         on.click={game.turn()}

@@ -1,5 +1,5 @@
 import test_tabs { css, open_tab }
-import ./helpers { click_cell, drag_to, pick_up, piece, place_of, point_at_cell }
+import ./helpers { board, choose, click_cell, drag_to, pick_up, piece, place_of, point_at_cell }
 
 with test_tabs
 
@@ -61,4 +61,33 @@ test "Escape or Undo in the middle of a drag ends it" {
   expect tab.count(css(".carried")) == 0
   tab.pointer_up()
   expect not place_of(tab, :cupboard).starts_with("row 2")
+}
+
+test "a wide unit turns in the delivery, and comes in that way round" {
+  tab = open_tab("/")
+  choose(tab, 6)
+  tab.click(piece(:larder))
+  match each(0..3) {
+    0 => tab.click(piece(:larder))
+    1 => tab.click("Turn")
+    else => tab.press("r")
+  }
+
+  expect place_of(tab, :larder) == "in the delivery, facing west" and tab.is_disabled("Undo")
+  if each(true, false) {
+    pick_up(tab, :larder)
+    tab.point_at(css(board), 270.0, 180.0)
+    tab.pointer_up()
+    expect place_of(tab, :larder).starts_with("row 2, column 4, facing west")
+  } else {
+    // The first place that it fits has the wall to its west.
+    tab.press_in(piece(:larder), "enter")
+    expect place_of(tab, :larder).starts_with("row 1, column 3, facing east")
+  }
+}
+
+test "a narrow unit doesn't turn in the delivery" {
+  tab = open_tab("/")
+  tab.press_in(piece(:cupboard), "r")
+  expect place_of(tab, :cupboard) == "in the delivery" and tab.is_disabled("Turn")
 }

@@ -78,6 +78,11 @@ fn row_width(kinds: [Kind], scale: F64) -> F64 {
 
 pub fn TrayPlan.picture_size(self) -> Point { Point { x: @size.x, y: @corner.y + @size.y } }
 
+// A wide unit that has been stood on end is drawn smaller, to stay in its row.
+pub fn TrayPlan.scale_of(self, unit: Unit) -> F64 {
+  if unit.kind.width == 2 and unit.lengthwise() == :south { @scale * 0.55 } else { @scale }
+}
+
 // The unit whose place a point is on.
 pub fn TrayPlan.kind_at(self, point: Point) -> Kind? {
   @places.keys().first_where(kind => {

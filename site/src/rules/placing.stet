@@ -27,8 +27,12 @@ pub fn next_place(kitchen: Kitchen, unit: Unit, direction: Direction) -> Unit? {
 
 // The first place where a new unit fits, in reading order.
 pub fn first_place(kitchen: Kitchen, kind: Kind) -> Unit? {
+  first_place_facing(kitchen, kind, [:south, :east])
+}
+
+pub fn first_place_facing(kitchen: Kitchen, kind: Kind, facings: [Direction]) -> Unit? {
   for corner in kitchen.room.floor {
-    for facing in [Direction.south, Direction.east] {
+    for facing in facings {
       unit = Unit { kind, corner, facing }
       if kitchen.has_room_for(unit) { return facing_the_room(kitchen.room, unit) }
     }
