@@ -62,7 +62,7 @@ button:not(.primary, .ghost, .plain):enabled:hover { border-color: var(--muted-f
 .recipe ol { margin: 0; padding: 0; list-style: none }
 .recipe li { margin: 0; border-top: 1px dashed var(--rule) }
 
-.step {
+.step, .step-gauge {
   display: grid;
   grid-template-columns: auto 1fr;
   gap: 0.15rem 0.7rem;
@@ -71,7 +71,9 @@ button:not(.primary, .ghost, .plain):enabled:hover { border-color: var(--muted-f
   padding: 0.4rem 0.5rem;
   border-radius: 8px;
   text-align: start;
+  overflow-wrap: anywhere;
 }
+.step-gauge, .step-numbers { display: none }
 .step:hover, .step[aria-pressed=true] { background: color-mix(in oklab, var(--rule) 35%, transparent) }
 .step[aria-pressed=true] { box-shadow: inset 0 0 0 2px var(--rule) }
 .step-number {
@@ -84,9 +86,9 @@ button:not(.primary, .ghost, .plain):enabled:hover { border-color: var(--muted-f
   border-radius: 50%;
   font-weight: 700;
 }
-.step[data-progress=doing] .step-number { border-color: var(--primary); background: var(--primary); color: var(--primary-foreground) }
-.step[data-progress=done] .step-number { border-color: var(--good); color: var(--good) }
-.step[data-progress=blocked] .step-number { border-color: var(--bad); color: var(--bad) }
+[data-progress=doing] .step-number, .step-number[data-progress=doing] { border-color: var(--primary); background: var(--primary); color: var(--primary-foreground) }
+[data-progress=done] .step-number, .step-number[data-progress=done] { border-color: var(--good); color: var(--good) }
+[data-progress=blocked] .step-number, .step-number[data-progress=blocked] { border-color: var(--bad); color: var(--bad) }
 .needs { color: var(--muted-foreground); font-size: 0.85rem; line-height: 1.85 }
 .unit-chip {
   padding: 0.12rem 0.5rem 0.16rem 0.35rem;
@@ -165,28 +167,38 @@ dialog.help { width: 50rem; max-width: calc(100vw - 1.5rem) }
   .report .plate { animation: none }
 }
 
-/* On a narrow screen the recipe goes below the kitchen, with its steps as near to it as can be. */
+/* On a narrow screen the recipe goes below the kitchen, which shrinks until there's room for a step. */
 @media (max-width: 52rem) {
-  .page { height: auto; max-height: none; gap: 0; padding: 0.4rem 0.75rem 0 }
+  .page { grid-template-columns: minmax(0, 1fr); max-height: none; gap: 0; padding: 0.4rem 0.75rem 0 }
   .masthead { gap: 0 }
   .masthead h1 { font-size: 1.15rem }
   .masthead button, .toolbar button { height: 2.5rem; min-height: 0; padding-inline: 0.55rem; font-size: 0.9rem }
-  .masthead .icon, .toolbar .icon { width: 2.4rem; min-width: 0; padding: 0 }
-  main { grid-template-columns: minmax(0, 1fr); gap: 0.6rem }
-  aside { display: contents }
-  .workshop { gap: 0.2rem }
-  #board { height: auto; max-height: 62dvh }
+  .toolbar button { gap: 0.25rem; padding-inline: 0.45rem }
+  .masthead .icon, .toolbar .icon { width: 2.2rem; min-width: 0; padding: 0 }
+  main { display: flex; flex-direction: column; gap: 0.2rem }
+  aside, .workshop { display: contents }
+  #board { flex: 0 1 auto; height: auto; min-height: 0; max-height: max(62dvh, 16rem) }
 
-  .toolbar, .toolbar [role=group] { column-gap: 0.2rem }
+  .toolbar, .toolbar [role=group] { column-gap: 0.15rem; row-gap: 0.2rem }
   .advice { font-size: 0.8rem }
 
-  .recipe { display: grid; padding: 0.5rem 0.8rem 0; font-size: 0.9rem }
-  .recipe hgroup { display: flex; flex-direction: row-reverse; align-items: baseline; justify-content: space-between; margin-bottom: 0.3rem }
-  .recipe h2 { font-size: 1.2rem }
+  .recipe { display: grid; flex: 1 0 auto; grid-template: auto 1fr / minmax(0, 1fr); padding: 0.2rem 0 0; border-top-width: 3px; font-size: 0.9rem }
+  .recipe > header { display: flex; align-items: center; justify-content: space-between; gap: 0.4rem; padding: 0 0.4rem 0.2rem 0.7rem }
+  .recipe hgroup { min-width: 0; gap: 0 }
+  .recipe hgroup p { font-size: 0.6rem; line-height: 1.2; white-space: nowrap }
+  .recipe h2 { overflow: hidden; font-size: 1.1rem; line-height: 1.2; text-overflow: ellipsis; white-space: nowrap }
   .recipe .tip { order: 1 }
-  .step { margin-block: 0; padding-block: 0.25rem; row-gap: 0; font-size: inherit }
-  .needs { font-size: 0.8rem }
+  .step-numbers { display: flex; gap: 0.15rem }
+  .step-numbers button { width: 2rem; height: 2rem }
+  .step-numbers [aria-pressed=true] { box-shadow: inset 0 0 0 1rem var(--rule) }
+  .scroller { display: grid; grid-template-columns: minmax(0, 1fr) }
+  .scroller > * { grid-area: 1 / 1 }
+  .scrolled { display: flex; flex-direction: column; contain: size; overflow-y: auto; padding-inline: 0.6rem; scrollbar-width: thin }
+  .step, .step-gauge { margin-block: 0; padding-block: 0.25rem; gap: 0 0.5rem; font-size: inherit; line-height: 1.3 }
+  .step-gauge { display: grid; visibility: hidden; width: auto; margin: 1px 0.1rem }
+  .needs { font-size: 0.75rem; line-height: 1.75 }
 
-  .verdict { position: sticky; bottom: 0; flex-direction: column; margin: 0 -0.75rem; padding: 0.4rem 0.75rem; background: var(--paper) }
-  .report { margin: 0 0 0.4rem; padding: 0.45rem 0.75rem; font-size: 0.9rem }
+  .verdict { position: sticky; bottom: 0; flex-direction: column; margin: 0 -0.75rem; padding: 0.2rem 0.75rem 0.4rem; background: var(--paper) }
+  .verdict-buttons button { min-height: 2.75rem }
+  .report { margin: 0 0 0.4rem; padding: 0.45rem 0.75rem; font-size: 0.9rem; line-height: 1.3 }
 }

@@ -1,7 +1,8 @@
 // What the page tests have in common.
 import json
-import test_tabs { BrowserTab, css, open_blank_tab, wait }
+import test_tabs { BoundingBox, BrowserTab, css, open_blank_tab, wait }
 import ./menu { Dish }
+import ./rules/scene { Step }
 import ./rules/unit { Kind, Unit }
 
 pub const board = "#board"
@@ -71,4 +72,28 @@ pub fn choose(tab: BrowserTab, number: Int) {
 
 pub fn take_every_hint(tab: BrowserTab) {
   while tab.is_enabled("Hint") { tab.click("Hint") }
+}
+
+pub fn is_within(inner: BoundingBox, outer: BoundingBox) -> Bool {
+  inner.x > outer.x - 1.0
+    and inner.y > outer.y - 1.0
+    and inner.x + inner.width < outer.x + outer.width + 1.0
+    and inner.y + inner.height < outer.y + outer.height + 1.0
+}
+
+// On a 360 by 700 phone, a step's number shows all of it, and lights just its part of the floor.
+pub fn expect_steps_beside_their_arcs(tab: BrowserTab, steps: [Step]) {
+  for index, step in steps {
+    tab.click("Step {index + 1}")
+    verdict = tab.bounding_box(css(".verdict"))
+    clear = BoundingBox { x: 0.0, y: 0.0, width: 360.0, height: verdict.y }
+    row = tab.bounding_box(css("#step-{index}"))
+    expect verdict.y + verdict.height <= 700.5 and tab.bounding_box(css(".page")).y == 0.0
+    expect is_within(row, clear) and is_within(row, tab.bounding_box(css(".scrolled")))
+    expect is_within(tab.bounding_box(css(board)), clear)
+    for kind in Kind.all {
+      lit = tab.count(css(".on-floor [data-kind={kind.name}][data-emphasis=lit]"))
+      expect (lit == 1) == (kind == step.station or step.open.has(kind))
+    }
+  }
 }
