@@ -31,6 +31,7 @@ pub table degrees_for(facing: Direction) -> F64 {
 
 // The way that someone in the doorway faces to look into the room.
 pub fn degrees_inward(room: Room) -> F64 {
+  if room.doorway.y == 0 { return 0.0 }
   if room.doorway.x == 0 { 270.0 } else if room.doorway.x == room.width - 1 { 90.0 } else { 180.0 }
 }
 

@@ -28,3 +28,8 @@ test "any delivery lies on its tray, and each unit is picked up by any of its co
     }
   }
 }
+
+test "the cook looks into the room from a doorway in any wall" {
+  plans = ["#@#\n#.#\n###", "###\n#.@\n###", "###\n#.#\n#@#", "###\n@.#\n###"]
+  expect plans.map(plan => degrees_inward(Room.from_plan(plan))) == [0.0, 90.0, 180.0, 270.0]
+}
