@@ -105,7 +105,7 @@ view Piece(kind: Kind) {
       scale={if @fitted is none { hand.tray.scale_of(@unit) } else { 1.0 }}
     >
       <UnitArt unit={@unit} openness={service.frame.openness(kind)}/>
-      if game.is_fixed(kind) and kind is not :cat | :back_door { <Padlock unit={@unit}/> }
+      if game.is_fixed(kind) and not kind.is_always_fixed() { <Padlock unit={@unit}/> }
       if game.selected == kind {
         length = length_of(kind)
         <Oriented unit={@unit}>

@@ -1,5 +1,6 @@
 // One step of a recipe. The cook walks to a station with every door shut, the step's doors swing
 // open together, and the cook goes to each of them and back. Then they shut again.
+import json { Json }
 import ./grid { Cell }
 import ./kitchen { Kitchen }
 import ./obstacles {
@@ -10,6 +11,7 @@ import ./swing { swing_of }
 import ./unit { Kind }
 
 pub data Step { words: Text, station: Kind, open: List<Kind> }
+pub Step is Json
 
 // These are in the order in which the cook would meet them.
 pub type Trouble =

@@ -27,6 +27,8 @@ pub Kind is Json
 
 pub fn Kind.can_flip(self) -> Bool { @door == :hinged or self == :sink }
 
+pub fn Kind.is_always_fixed(self) -> Bool { self is :cat | :back_door }
+
 // Left and right are those of someone who stands in front of the unit and looks at it.
 pub type Side = left | right
 pub Side is Json
