@@ -1,4 +1,5 @@
 // Puts units, steps and trouble into English.
+import ./rules/grid { Cell }
 import ./rules/obstacles { Bump, Thing }
 import ./rules/scene { Step, Trouble }
 import ./rules/unit { Kind, Unit }
@@ -73,9 +74,12 @@ fn explain_bumps(door: Kind, bumps: [Bump]) -> Text? {
 // Two doors that clash are each listed against the other, but it's enough to say so once.
 fn is_repeat(bump: Bump) -> Bool { bump.against is :door(other) and Int(other) < Int(bump.door) }
 
-// For a screen reader. The rows and columns count from the inside of the outer wall.
+// The rows and columns count from the inside of the outer wall.
+pub fn row_and_column(cell: Cell) -> Text { "row {cell.y}, column {cell.x}" }
+
+// For a screen reader.
 pub fn describe(unit: Unit) -> Text {
-  place = "row {unit.corner.y}, column {unit.corner.x}"
+  place = row_and_column(unit.corner)
   if unit.kind == :cat { return place }
   side = if unit.kind == :sink { "basin" } else { "hinge" }
   hinge = if unit.kind.can_flip() { ", {side} on the {unit.hinge.name}" } else { "" }

@@ -70,6 +70,11 @@ pub fn Design.kitchen(self) -> Kitchen {
   kitchen
 }
 
+// The dinner that's played once it's finished, with its layout as the chef's.
+pub fn Design.puzzle(self) -> Puzzle {
+  Puzzle { plan: @plan(), steps: @steps, fixed: @fixed, answer: @fitted }
+}
+
 // The back door facing into the room, if it's at a place for one.
 fn Design.hung(self, door: Unit) -> Unit? {
   if door.corner == @room.doorway { return none }

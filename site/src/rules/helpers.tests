@@ -1,5 +1,6 @@
 import random
 import ./design { Design }
+import ./finishing { is_finished }
 import ./grid { Cell, Direction }
 import ./kitchen { Kitchen }
 import ./puzzle { Puzzle }
@@ -86,4 +87,14 @@ pub fn drafts_from(seed: u32, edits: Int) -> List<Design> {
   }
 
   drafts
+}
+
+// A random dinner that Finish accepts. It's the fullest that a run of edits goes through, once
+// what's in the delivery has been left out.
+pub fn finished_from(seed: u32) -> Design {
+  drafts_from(seed, 200)
+      .map(draft => Design { ..draft, kinds: draft.fitted.map(unit => unit.kind) })
+      .filter(is_finished)
+      .max_by(dinner => dinner.kinds.size)
+    else finished_from(seed +% 1)
 }
