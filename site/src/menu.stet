@@ -1,6 +1,7 @@
 // The ten dinners, from the easiest to the hardest.
 import json { Json }
 import ./puzzles
+import ./rules/design { Design }
 import ./rules/puzzle { Puzzle }
 
 pub table Dish | title: Str {
@@ -17,6 +18,10 @@ pub table Dish | title: Str {
 }
 
 pub Dish is Json
+
+// Anything that can be opened from the menu. The player's own dinners have all been finished.
+pub type Pick = dish(Dish) | own(Design) | draft
+pub Pick is Json
 
 pub fn Dish.number(self) -> Int { Int(self) + 1 }
 

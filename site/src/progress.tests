@@ -1,3 +1,4 @@
+import json
 import test_tabs { BrowserTab, css, open_tab, wait }
 import ./helpers {
   choose, cook_quickly, fit_first_kitchen, open_kitchen, open_with, piece, place_of, save_of,

@@ -1,0 +1,93 @@
+import ./rules/helpers { at, beans_on_toast }
+
+fn titled(title: Str) -> Design { Design { ..beans_on_toast(), title } }
+
+// Supper is in the middle, so that there's something to lose on either side.
+fn full_save() -> Saved {
+  var saved = Saved { draft: Design { ..Design.blank(), title: "Draft" }.with_delivered(:cat) }
+  for index, pick in [
+    Pick.dish(:soup), :own(titled("Tea")), :own(titled("Supper")), :own(titled("Snack")),
+  ] {
+    if pick is :own(dinner) { saved.add(dinner) }
+    saved.record_layout(pick, [at(:fridge, index + 1, 2)])
+    saved.record_dinner(pick, 20 + index)
+    saved.record_visit(pick)
+  }
+
+  saved
+}
+
+type Loss = latest | draft | dinner | kitchen | score | all_dinners
+
+fn without(loss: Loss) -> Saved {
+  var kept = full_save()
+  match loss {
+    :latest => kept.latest_design = none
+    :draft => kept.draft = none
+    :dinner => _ = kept.own.swap_remove(titled("Supper"))
+    :kitchen => kept.own[titled("Supper")].layout = []
+    :score => kept.own[titled("Supper")].best_paces = none
+    :all_dinners => kept.own = Map()
+  }
+
+  kept
+}
+
+test "junk in the draft, or in a dinner, its kitchen or its score, costs only that entry" {
+  (sound, text) = (full_save(), json.encode(full_save()))
+  expect read_save(text) == sound
+  layout = json.encode(sound.own[titled("Supper")].layout)
+  spots: List<(Text, Text, Loss)> = [
+    (json.encode(sound.latest_design), "?", :latest),
+    (json.encode(sound.draft), "?", :draft),
+    (`"cat"`, "?", :draft),
+    (json.encode(sound.own), "?", :all_dinners),
+    (json.encode((titled("Supper"), sound.own[titled("Supper")])), "?", :dinner),
+    (json.encode(titled("Supper")), "?", :dinner),
+    (`"Supper","room":{"width":4`, `"Supper","room":{"width":?`, :dinner),
+    (layout, "?", :kitchen),
+    (layout, layout.replace(`"fridge"`, "?"), :kitchen),
+    (":22", ":?", :score),
+  ]
+  too_deep = "[".repeat(200) + "]".repeat(200)
+  for (piece, damaged, loss) in spots {
+    for junk in [`"gruel"`, "null", "1e999", `["souffle"]`, `{"x":1,"x":2}`, too_deep[..]] {
+      saved = read_save(text.replace(piece, damaged.replace("?", junk)))
+      expect saved == without(loss)
+      expect saved?.to_open()
+        == if loss is :latest | :all_dinners {
+          Pick.dish(:toast)
+        } else {
+          Pick.own(titled("Snack"))
+        }
+    }
+  }
+}
+
+test "a draft that no edits could make is dropped, and so is a dinner that can't be served" {
+  supper = titled("Supper")
+  text = json.encode(full_save())
+  unserved = supper.with_fitted(at(:fridge, 1, 3, facing: :east))
+  expect read_save(text.replace(json.encode(supper), json.encode(unserved))) == without(:dinner)
+  expect read_save(json.encode(Saved { ..full_save(), draft: Design { ..supper, kinds: [] } }))
+    == without(:draft)
+}
+
+test "no design at all, however odd, costs a save anything else" (odd: Design) {
+  var saved = Saved { ..full_save(), draft: odd }
+  saved.own[odd] = Played {}
+  expect read_save(json.encode(saved)).map(it => Saved { ..it, draft: none }) == without(:draft)
+}
+
+test "a dinner that's added again keeps its progress, and one that's deleted stays deleted" {
+  var saved = full_save()
+  saved.add(titled("Supper"))
+  expect saved == full_save()
+
+  saved.delete(titled("Tea"))
+  before = copy saved
+  saved.record_visit(:own(titled("Tea")))
+  saved.record_layout(:own(titled("Tea")), [])
+  saved.record_dinner(:own(titled("Tea")), 9)
+  expect saved == before and saved.own.keys() == [titled("Supper"), titled("Snack")]
+}
