@@ -1,8 +1,11 @@
 // A puzzle about fitting a tiny kitchen so that its doors can open.
+import widgets/dialog
 import widgets/tooltips
 import ./board { Board }
 import ./chooser { MenuButton }
 import ./commands
+import ./designer { Designer }
+import ./game
 import ./help { HelpButton }
 import ./recipe { Recipe }
 import ./toolbar { Toolbar }
@@ -17,8 +20,12 @@ view Page() {
     </header>
     <main>
       <div class="workshop"><Board/><Toolbar/></div>
-      <aside><Recipe/><Verdict/></aside>
+      <aside>
+        if game.draft is none { <Recipe/> } else { <Designer/> }
+        <Verdict/>
+      </aside>
     </main>
+    <dialog.ConfirmDialog/>
     <tooltips.Tooltips/>
   </div>
 }

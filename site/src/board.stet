@@ -18,7 +18,7 @@ fn shown(kind: Kind) -> Unit? {
 
 live tray_label = if service.is_served {
   "Bon appétit"
-} else if game.kitchen.units.size == game.puzzle.answer.size {
+} else if game.kitchen.units.size == game.kinds.size and not game.kinds.is_empty() {
   "Drag a unit here to send it back"
 } else {
   "Delivery"
@@ -27,12 +27,11 @@ live tray_label = if service.is_served {
 pub view Board() {
   live room = game.kitchen.room
   live size = hand.tray.picture_size()
-  live kinds = game.puzzle.answer.map(unit => unit.kind)
-  live units = @kinds.filter_map(kind => shown(kind))
+  live units = game.kinds.filter_map(kind => shown(kind))
 
   <svg
     id="board"
-    key={game.dish}
+    key={game.pick}
     viewBox="{hand.tray.corner.x} 0 {@size.x} {@size.y}"
     role="group"
     aria-label="The kitchen"
@@ -44,11 +43,11 @@ pub view Board() {
   >
     <RoomPlan room={@room}/>
     <Tray tray={hand.tray} label={@tray_label}/>
-    if service.is_served { <Servings dish={game.dish} tray={hand.tray}/> }
+    if service.is_served { <Servings pick={game.pick} tray={hand.tray}/> }
     <g class="on-floor">
       for unit in @units key unit.kind { <Sweep unit={unit}/> }
     </g>
-    for kind in @kinds { <Piece kind={kind}/> }
+    for kind in game.kinds { <Piece kind={kind}/> }
 
     // The outlines are drawn again over the units, which would otherwise hide a clash.
     <g class="on-top">
@@ -90,7 +89,7 @@ view Piece(kind: Kind) {
     id="unit-{kind.name}"
     class="piece"
     class.blamed={service.is_blamed(kind)}
-    class.fixed={game.is_fixed(kind)}
+    class.fixed={game.is_stuck(kind)}
     class.lifted={hand.dragged?.unit.kind == kind}
     data-kind={kind.name}
     role="button"

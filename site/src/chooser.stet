@@ -1,17 +1,19 @@
 // The menu, from which any dinner can be chosen.
 import icons { Icon }
 import widgets/dialog
+import ./drafting
 import ./game
-import ./menu { Dish }
+import ./menu { Dish, Pick }
 import ./picture/dish_art { Plate }
 import ./progress
+import ./rules/design { Design }
 
 pub view MenuButton() {
   var is_open = false
-  live served = Dish.all.count(dish => progress.best_paces(dish) is not none)
+  live served = Dish.all.count(dish => progress.best_paces(:dish(dish)) is not none)
 
-  fn choose(dish: Dish) {
-    if dish != game.dish { game.open(dish) }
+  fn choose(pick: Pick) {
+    if pick != game.pick { game.open(pick) }
     @is_open = false
   }
 
@@ -34,28 +36,64 @@ pub view MenuButton() {
           "They get harder as they go, but take them in any order."
         }
       </p>
+      <Designing on.choose={choose(value)}/>
       <ol>
-        for dish in Dish.all { <li><Choice dish={dish} on.choose={choose(dish)}/></li> }
+        for dish in Dish.all {
+          <li><Choice pick={:dish(dish)} on.choose={choose(:dish(dish))}/></li>
+        }
       </ol>
     </dialog.Dialog>
   }
 }
 
-view Choice(dish: Dish, on.choose) {
-  live medal = progress.medal_for(dish)
+view Designing(on.choose: Pick) {
+  var is_starting = false
+
+  action start(design: Design) {
+    skip if running
+
+    if await drafting.start(design) { await on.choose(:draft) }
+  }
+
+  <div class="row designing">
+    <button aria-expanded={@is_starting} on.click={@is_starting = not @is_starting}>
+      <Icon name={icons.pencil_ruler}/>"Design a dinner"
+    </button>
+    if @is_starting {
+      <button class="primary" on.click={start(Design.blank())}>"Start blank"</button>
+      if game.draft is none {
+        <button
+          class="primary"
+          on.click={start(Design.of(game.pick.title(), game.puzzle, game.kitchen))}
+        >
+          "Start from {game.pick.title()}"
+        </button>
+      }
+    }
+    if progress.has(:draft) {
+      <button on.click={on.choose(:draft)}>"Back to the draft"</button>
+    }
+  </div>
+}
+
+view Choice(pick: Pick, on.choose) {
+  live medal = progress.medal_for(pick)
 
   <button
     class="choice plain"
     data-medal={@medal.name}
-    aria-current={if dish == game.dish { "true" }}
-    autofocus={dish == game.dish}
+    aria-current={if pick == game.pick { "true" }}
+    autofocus={pick == game.pick}
     on.click={on.choose()}
   >
-    <Plate dish={dish}/>
-    <strong>"{dish.number()}. {dish.title}"</strong>
+    <Plate pick={pick}/>
+    <strong dir="auto">
+      if pick is :dish(dish) { "{dish.number()}. " }
+      {pick.title()}
+    </strong>
     <small>
       if @medal == :starred { <Icon name={icons.star} role="img" aria-label="Starred"/> }
-      if progress.best_paces(dish) is some(paces) { "{paces} paces" } else { "Not served yet" }
+      if progress.best_paces(pick) is some(paces) { "{paces} paces" } else { "Not served yet" }
     </small>
   </button>
 }

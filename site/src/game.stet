@@ -1,18 +1,40 @@
 // The dinner that's being planned, and the changes that the player can make to its kitchen.
 import extra/undo
-import ./menu { Dish }
+import ./menu { Pick }
 import ./progress
+import ./refusals { explain_refusal }
+import ./rules/design { Design, Refusal }
 import ./rules/grid { Cell, Direction, clockwise }
 import ./rules/kitchen { Kitchen }
 import ./rules/placing { first_place, first_place_facing, next_place }
+import ./rules/puzzle { Puzzle }
 import ./rules/unit { Kind, Unit }
 import ./service
 
-pub var dish = progress.latest()
-pub live puzzle = @dish.puzzle()
-pub var kitchen = @puzzle.kitchen_with(progress.layout_of(@dish))
-pub var selected: Kind? = none
-pub var history = undo.History<Kitchen>.new()
+// What moves change, and Undo brings back: a dinner's kitchen, or the whole of the draft.
+pub type Work = play(Puzzle, Kitchen) | design(Design)
+
+pub var pick = progress.latest()
+pub var work = saved_work(@pick)
+pub var history = undo.History<Work>.new()
+
+pub live draft: Design? = if @work is :design(design) { design } else { none }
+
+pub live puzzle: Puzzle = match @work {
+  :play(dinner, _) => dinner
+  :design(design) => design.puzzle()
+}
+
+pub live kitchen: Kitchen = match @work {
+  :play(_, fitted) => fitted
+  :design(design) => design.kitchen()
+}
+
+pub live kinds: List<Kind> = @draft?.kinds else @puzzle.answer.map(unit => unit.kind)
+
+// A unit stops being selected if it's taken out of the draft.
+var last_selected: Kind? = none
+pub live selected: Kind? = @kinds.first_where(kind => @last_selected == kind)
 
 // The way that each wide unit faces on the tray, if it has been turned there.
 var turned_on_tray = Map<Kind, Direction>()
@@ -24,7 +46,7 @@ pub live selected_unit: Unit? = if @selected is some(kind) {
   none
 }
 
-pub live can_move = @selected_unit is some(unit) and not is_fixed(unit.kind)
+pub live can_move = @selected_unit is some(unit) and not is_stuck(unit.kind)
 pub live can_turn = @can_move or (@selected?.width == 2 and @selected_unit is none)
 pub live can_flip = @selected_unit is some(unit) and unit.kind.can_flip()
 pub live is_untouched = @kitchen == @puzzle.kitchen_with([])
@@ -32,32 +54,46 @@ pub live is_untouched = @kitchen == @puzzle.kitchen_with([])
 // Why the latest move was refused, if it was.
 pub var refusal: Text? = none
 
-pub fn open(chosen: Dish) {
-  @dish = chosen
-  @kitchen = @puzzle.kitchen_with(progress.layout_of(chosen))
+fn saved_work(chosen: Pick) -> Work {
+  dinner = chosen.puzzle() else return :design(progress.draft() else panic("there's no draft"))
+  :play(dinner, dinner.kitchen_with(progress.layout_of(chosen)))
+}
+
+// If it turns out that another tab has deleted it, this opens what a reload would.
+pub fn open(chosen: Pick) {
   progress.record_visit(chosen)
+  show_latest()
+}
+
+fn show_latest() {
+  @pick = progress.latest()
+  @work = saved_work(@pick)
   @history.clear()
   @turned_on_tray = Map()
   select(none)
   service.clear_up()
 }
 
-// Takes up another tab's changes to this kitchen. Undo would wipe them out, so it starts afresh.
+// Takes up another tab's changes to this work. Undo would wipe them out, so it starts afresh.
 pub fn catch_up() {
-  saved = @puzzle.kitchen_with(progress.layout_of(@dish))
-  if saved == @kitchen { return }
-  @kitchen = saved
+  if not progress.has(@pick) { return show_latest() }
+  saved = saved_work(@pick)
+  if saved == @work { return }
+  @work = saved
   @history.clear()
   @refusal = none
   service.clear_up()
 }
 
 pub fn select(kind: Kind?) {
-  @selected = kind
+  @last_selected = kind
   @refusal = none
 }
 
 pub fn is_fixed(kind: Kind) -> Bool { @puzzle.fixed.has(kind) }
+
+// The designer can move even a unit that's fixed.
+pub fn is_stuck(kind: Kind) -> Bool { is_fixed(kind) and @draft is none }
 
 // A unit as it stands on the tray, where its cell means nothing.
 pub fn unfitted(kind: Kind) -> Unit {
@@ -65,21 +101,23 @@ pub fn unfitted(kind: Kind) -> Unit {
 }
 
 pub fn put(unit: Unit) {
+  if @draft is not none { return redesign(design => design.with_fitted(unit)) }
   var changed = copy @kitchen
   if not @puzzle.allows(unit) {
     refuse_to_move(unit.kind)
   } else if changed.put(unit) {
-    change_to(changed)
+    change_to(:play(@puzzle, changed))
   } else {
-    refuse("There's no room for the {unit.kind.label} there.")
+    refuse(explain_refusal(:no_room_for(unit.kind)))
   }
 }
 
 pub fn send_back(kind: Kind) {
+  if @draft is not none { return redesign(design => design.with_delivered(kind)) }
   if is_fixed(kind) { return refuse_to_move(kind) }
   var changed = copy @kitchen
   changed.remove(kind)
-  change_to(changed)
+  change_to(:play(@puzzle, changed))
 }
 
 pub fn refuse_to_move(kind: Kind) {
@@ -122,39 +160,49 @@ pub fn nudge(direction: Direction) {
 
 pub fn take_hint() {
   hint = @puzzle.next_hint(@kitchen) else return
-  change_to(@puzzle.with_hint(@kitchen, hint))
+  change_to(:play(@puzzle, @puzzle.with_hint(@kitchen, hint)))
   select(hint.kind)
 }
 
-pub fn start_over() { change_to(@puzzle.kitchen_with([])) }
+pub fn start_over() { change_to(:play(@puzzle, @puzzle.kitchen_with([]))) }
+
+// Makes an edit to the draft, or says why it's refused.
+pub fn redesign(edited: fn(Design) -> Design fails Refusal) {
+  changed = edited(@draft else return) catch why { return refuse(explain_refusal(why)) }
+  change_to(:design(changed))
+}
 
 pub fn step_back() {
-  if begin_move() and @history.undo(edit @kitchen) { note_change() }
+  if begin_move() and @history.undo(edit @work) { note_change() }
 }
 
 pub fn step_forward() {
-  if begin_move() and @history.redo(edit @kitchen) { note_change() }
+  if begin_move() and @history.redo(edit @work) { note_change() }
 }
 
 // Every move starts here, and makes this the dinner that a reload opens. Saving that also brings in
-// whatever the tab missed while it was asleep. If that's a newer kitchen, this returns false, since
-// the move was meant for the old one.
+// whatever the tab missed while it was asleep. If that changes what's open, this returns false,
+// since the move was meant for what was there before.
 fn begin_move() -> Bool {
-  shown = copy @kitchen
-  progress.record_visit(@dish)
+  shown = (copy @pick, copy @work)
+  progress.record_visit(shown.0)
   catch_up()
-  @kitchen == shown
+  (@pick, @work) == shown
 }
 
-fn change_to(take changed: Kitchen) {
+fn change_to(take changed: Work) {
   @refusal = none
-  if not begin_move() or changed == @kitchen { return }
-  @history.record(replace(edit @kitchen, changed))
+  if not begin_move() or changed == @work { return }
+  @history.record(replace(edit @work, changed))
   note_change()
 }
 
 fn note_change() {
   @refusal = none
-  progress.record_layout(@dish, @kitchen.units.values())
+  match copy @work {
+    :play(_, fitted) => progress.record_layout(@pick, fitted.units.values())
+    :design(design) => progress.record_draft(design)
+  }
+
   service.clear_up()
 }

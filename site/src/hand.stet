@@ -21,7 +21,7 @@ pub data Grab {
 
 var grab: Grab? = none
 
-pub live tray = plan_tray(game.kitchen.room, game.puzzle.delivered())
+pub live tray = plan_tray(game.kitchen.room, game.kinds.filter(kind => not game.is_stuck(kind)))
 
 pub live dragged: Grab? = if @grab is some(held) and held.is_drag { held } else { none }
 
@@ -81,7 +81,7 @@ pub fn follow(event: PointerEvent) {
   if held.pointer != event.id { return }
   at = point_of(event, @tray)
   is_drag = held.is_drag or (at - held.start).length() > tap_distance
-  if is_drag and game.is_fixed(held.unit.kind) {
+  if is_drag and game.is_stuck(held.unit.kind) {
     game.refuse_to_move(held.unit.kind)
     let_go()
   } else {
@@ -115,7 +115,7 @@ pub fn let_go() { @grab = none }
 
 // A key or another finger can change the kitchen in the middle of a drag, which then ends.
 task let_go_after_changes {
-  restart on game.kitchen
+  restart on game.work
 
   let_go()
 }

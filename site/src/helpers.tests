@@ -2,8 +2,10 @@
 import json
 import test_tabs { BoundingBox, BrowserTab, css, open_blank_tab, wait }
 import ./menu { Dish }
+import ./rules/design { Design }
 import ./rules/scene { Step }
 import ./rules/unit { Kind, Unit }
+import ./save { Saved }
 
 pub const board = "#board"
 
@@ -96,4 +98,23 @@ pub fn expect_steps_beside_their_arcs(tab: BrowserTab, steps: [Step]) {
       expect (lit == 1) == (kind == step.station or step.open.has(kind))
     }
   }
+}
+
+// `from` is "blank", or "from" and the open dinner's title.
+pub fn start_draft(tab: BrowserTab, from: Str) {
+  for label in ["Menu", "Design a dinner", "Start {from}"[..]] { tab.click(label) }
+}
+
+pub fn open_draft(draft: Design) -> BrowserTab {
+  open_with(json.encode(Saved { latest_design: :draft, draft }))
+}
+
+pub fn saved_in(tab: BrowserTab) -> Saved {
+  json.decode<Saved>(tab.stored(:local, "every-door") else "\{}")
+}
+
+pub fn dinner_in(tab: BrowserTab) -> Text { tab.texts(css(".recipe h2"))[0] }
+
+pub fn kitchen_in(tab: BrowserTab) -> List<Text> {
+  Kind.all.filter(kind => tab.count(piece(kind)) == 1).map(kind => place_of(tab, kind))
 }

@@ -23,6 +23,23 @@ pub Dish is Json
 pub type Pick = dish(Dish) | own(Design) | draft
 pub Pick is Json
 
+pub fn Pick.title(self) -> Text {
+  match self {
+    :dish(dish) => dish.title
+    :own(dinner) => dinner.title
+    :draft => "Your draft"
+  }
+}
+
+// It's none for the draft, which has no chef yet.
+pub fn Pick.puzzle(self) -> Puzzle? {
+  match self {
+    :dish(dish) => dish.puzzle()
+    :own(dinner) => dinner.puzzle()
+    :draft => none
+  }
+}
+
 pub fn Dish.number(self) -> Int { Int(self) + 1 }
 
 pub fn Dish.next(self) -> Dish? { Dish.all.get(Int(self) + 1) }

@@ -1,7 +1,8 @@
 // Keeps the save in the browser's storage, and the same in every tab.
 import storage
 import ./game
-import ./menu { Dish }
+import ./menu { Pick }
+import ./rules/design { Design }
 import ./rules/unit { Unit }
 import ./save { Saved, read_save }
 
@@ -10,23 +11,38 @@ live store =
 
 pub type Medal = unserved | served | starred
 
-pub fn latest() -> Dish { @store.value.latest }
+pub fn latest() -> Pick { @store.value.to_open() }
 
-pub fn layout_of(dish: Dish) -> List<Unit> { @store.value.played(:dish(dish)).layout }
+pub fn has(pick: Pick) -> Bool { @store.value.has(pick) }
 
-pub fn best_paces(dish: Dish) -> Int? { @store.value.played(:dish(dish)).best_paces }
+pub fn draft() -> Design? { @store.value.draft }
 
-pub fn medal_for(dish: Dish) -> Medal {
-  paces = best_paces(dish) else return :unserved
-  if paces <= dish.puzzle().chefs_paces() { :starred } else { :served }
+pub fn layout_of(pick: Pick) -> List<Unit> { @store.value.played(pick).layout }
+
+pub fn best_paces(pick: Pick) -> Int? { @store.value.played(pick).best_paces }
+
+pub fn medal_for(pick: Pick) -> Medal {
+  paces = best_paces(pick) else return :unserved
+  if pick.puzzle() is some(puzzle) and paces <= puzzle.chefs_paces() { :starred } else { :served }
 }
 
-pub fn record_visit(dish: Dish) { @store.change(saved => saved.record_visit(:dish(dish))) }
+pub fn record_visit(pick: Pick) { @store.change(saved => saved.record_visit(pick)) }
 
-pub fn record_layout(dish: Dish, units: [Unit]) {
-  @store.change(saved => saved.record_layout(:dish(dish), units))
+pub fn record_layout(pick: Pick, units: [Unit]) {
+  @store.change(saved => saved.record_layout(pick, units))
 }
 
-pub fn record_dinner(dish: Dish, paces: Int) {
-  @store.change(saved => saved.record_dinner(:dish(dish), paces))
+pub fn record_dinner(pick: Pick, paces: Int) {
+  @store.change(saved => saved.record_dinner(pick, paces))
+}
+
+pub fn record_draft(design: Design) { @store.change(saved => saved.draft = design) }
+
+// Returns false if there's a draft already, even one that this tab hasn't heard of.
+pub fn record_first_draft(design: Design) -> Bool {
+  @store.change(saved => {
+    if saved.draft is not none { return false }
+    saved.draft = design
+    true
+  })
 }

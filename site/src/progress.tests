@@ -1,11 +1,11 @@
 import json
 import test_tabs { BrowserTab, css, open_tab, wait }
 import ./helpers {
-  choose, cook_quickly, fit_first_kitchen, open_kitchen, open_with, piece, place_of, save_of,
+  choose, cook_quickly, dinner_in, fit_first_kitchen, kitchen_in, open_kitchen, open_with, piece,
+  place_of, save_of, saved_in,
 }
 import ./rules/grid { Direction }
 import ./rules/helpers as layouts
-import ./rules/unit { Kind }
 
 with test_tabs
 
@@ -120,12 +120,6 @@ fn perform(tab: BrowserTab, deed: Deed) {
   }
 }
 
-fn dinner_in(tab: BrowserTab) -> Text { tab.texts(css("h2"))[0] }
-
-fn kitchen_in(tab: BrowserTab) -> List<Text> {
-  Kind.all.filter(kind => tab.count(piece(kind)) == 1).map(kind => place_of(tab, kind))
-}
-
 // These are only right for the kitchen that they came from.
 fn undo_redo_and_report(tab: BrowserTab) -> (Bool, Bool, Bool) {
   (tab.is_enabled("Undo"), tab.is_enabled("Redo"), tab.count(css(".report")) > 0)
@@ -154,10 +148,6 @@ test "whatever two tabs do, each dinner has one kitchen, as it was last changed"
 
 // What another tab may save while this one is asleep on Midnight Toast.
 type News = this_kitchen | other_kitchen | other_dinner | all_cleared
-
-fn saved_in(tab: BrowserTab) -> Saved {
-  json.decode<Saved>(tab.stored(:local, "every-door") else "\{}")
-}
 
 fn miss(tab: BrowserTab, news: News) {
   var saved = saved_in(tab)
@@ -230,7 +220,7 @@ test "a tab that couldn't save keeps its kitchen on the screen, and off a save t
 
 test "a saved unit that doesn't fit goes back to the tray, and damaged text is ignored" {
   overlapping = json.encode(Saved {
-    layouts: Map.of([Dish.toast], dish => (dish, [layouts.at(:cupboard, 3, 1)])),
+    layouts: Map.of([menu.Dish.toast], dish => (dish, [layouts.at(:cupboard, 3, 1)])),
   })
 
   tab = open_with(each(overlapping, `{"latest":"gruel"}`, "not JSON"))
@@ -268,7 +258,7 @@ fn expect_stars_and_cupboard(tab: BrowserTab) {
 
 // The soufflé's entries are in the middle, so that there's something to lose on either side.
 fn sound_save() -> Saved {
-  dishes = [Dish.toast, :souffle, :pancakes]
+  dishes = [menu.Dish.toast, :souffle, :pancakes]
   Saved {
     latest: :pancakes,
     layouts: Map.of(dishes, dish => (dish, [layouts.at(:oven, 2, dish.number())])),

@@ -12,13 +12,19 @@ pub view Recipe() {
   <section class="recipe" aria-label="Recipe">
     <header>
       <hgroup>
-        <p>"Dinner {game.dish.number()} of {Dish.all.size}"</p>
-        <h2>{game.dish.title}</h2>
+        <p>
+          if game.pick is :dish(dish) {
+            "Dinner {dish.number()} of {Dish.all.size}"
+          } else {
+            "Your dinners"
+          }
+        </p>
+        <h2 dir="auto">{game.pick.title()}</h2>
       </hgroup>
       <StepNumbers/>
     </header>
-    <Scroller key={game.dish}>
-      <p class="tip">{tip_for(game.dish)}</p>
+    <Scroller key={game.pick}>
+      if game.pick is :dish(dish) { <p class="tip">{tip_for(dish)}</p> }
       <ol>
         for index, step in game.puzzle.steps key index {
           <li><StepRow index={index} step={step}/></li>
@@ -29,7 +35,7 @@ pub view Recipe() {
 }
 
 // A phone may have room for only one step, so each has a button that brings it up.
-view StepNumbers() {
+pub view StepNumbers() {
   fn show(index: Int) {
     spotlight.toggle_pin(index)
     Window.scroll_into_view("step-{index}")
@@ -52,7 +58,7 @@ view StepNumbers() {
 
 // On a phone this takes what room the kitchen leaves. The unseen copies of the steps lie on top of
 // each other behind it, so that it's never shorter than the tallest.
-view Scroller(children: view()) {
+pub view Scroller(children: view()) {
   <div class="scroller">
     <div class="scrolled">children()</div>
     for index, step in game.puzzle.steps key index {
@@ -75,7 +81,7 @@ fn progress_of(index: Int) -> Progress {
   if service.outcome is none { :doing } else { :blocked }
 }
 
-view StepRow(index: Int, step: Step) {
+pub view StepRow(index: Int, step: Step) {
   live progress = progress_of(index)
 
   <button

@@ -20,13 +20,13 @@ pub action serve() {
   skip if running
 
   @outcome = none
-  kitchen = copy game.kitchen
+  (pick, kitchen) = (copy game.pick, copy game.kitchen)
   result = cook(kitchen, game.puzzle.steps)
   await projector.play(film_of(kitchen, game.puzzle.steps, result))
-  if result.failure is none { progress.record_dinner(game.dish, result.paces()) }
+  if result.failure is none and pick != :draft { progress.record_dinner(pick, result.paces()) }
 
   // Saving the score may have brought in a newer kitchen, which this dinner says nothing about.
-  if game.kitchen == kitchen { @outcome = result }
+  if game.pick == pick and game.kitchen == kitchen { @outcome = result }
 }
 
 // A dinner says nothing about a kitchen that has changed since, so a change calls this.

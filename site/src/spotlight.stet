@@ -35,8 +35,8 @@ task unpin_for_a_failure {
   @pinned = none
 }
 
-task forget_in_a_new_kitchen {
-  restart on game.dish
+task forget_in_a_new_recipe {
+  restart on game.pick, game.puzzle.steps
 
   (@hovered, @pinned) = (none, none)
 }

@@ -54,14 +54,16 @@ pub view Toolbar() {
       />
     </div>
     <div role="group" aria-label="The whole kitchen">
-      <button
-        aria-label="Hint"
-        disabled={game.puzzle.next_hint(game.kitchen) is none}
-        data-tip="Fit one unit the chef's way"
-        on.click={game.take_hint()}
-      >
-        <Icon name={icons.lightbulb}/><span class="wide-only">"Hint"</span>
-      </button>
+      if game.draft is none {
+        <button
+          aria-label="Hint"
+          disabled={game.puzzle.next_hint(game.kitchen) is none}
+          data-tip="Fit one unit the chef's way"
+          on.click={game.take_hint()}
+        >
+          <Icon name={icons.lightbulb}/><span class="wide-only">"Hint"</span>
+        </button>
+      }
       <Tool
         label="Undo"
         icon={icons.undo_2}
@@ -74,12 +76,14 @@ pub view Toolbar() {
         disabled={not game.history.can_redo()}
         on.click={game.step_forward()}
       />
-      <Tool
-        label="Start over"
-        icon={icons.eraser}
-        disabled={game.is_untouched}
-        on.click={game.start_over()}
-      />
+      if game.draft is none {
+        <Tool
+          label="Start over"
+          icon={icons.eraser}
+          disabled={game.is_untouched}
+          on.click={game.start_over()}
+        />
+      }
     </div>
   </div>
 }

@@ -32,8 +32,8 @@ pub view Verdict() {
           if service.outcome is none { "Cook" } else { "Cook again" }
         }
       </button>
-      if service.is_served and game.dish.next() is some(next) {
-        <button class="primary" on.click={game.open(next)}>
+      if service.is_served and game.pick is :dish(dish) and dish.next() is some(next) {
+        <button class="primary" on.click={game.open(:dish(next))}>
           "Next dinner"<Icon name={icons.arrow_right}/>
         </button>
       }
@@ -53,11 +53,13 @@ view Blocked(failure: Failure) {
 view Served(paces: Int) {
   live par = game.puzzle.chefs_paces()
 
-  <div class="report served" class.starred={paces <= @par}>
-    <Plate dish={game.dish}/>
+  <div class="report served" class.starred={game.draft is none and paces <= @par}>
+    <Plate pick={game.pick}/>
     <strong>"Dinner is served, in {paces} paces!"</strong>
     <p>
-      if paces <= @par {
+      if game.draft is not none {
+        "Finish now, and this becomes the chef's kitchen."
+      } else if paces <= @par {
         "That's as brisk as the chef's own kitchen, and earns a star."
       } else {
         "The chef's kitchen takes {@par}. Match that for a star."

@@ -1,9 +1,10 @@
 // A finished dish, on its plate.
 import icons { Drawing, Icon }
-import ../menu { Dish }
+import ../menu { Pick }
 import ./layout { TrayPlan }
 
-fn icon_for(dish: Dish) -> Drawing {
+fn icon_for(pick: Pick) -> Drawing {
+  :dish(dish) = pick else return icons.utensils_crossed
   match dish {
     :toast => icons.sandwich
     :souffle => icons.egg_fried
@@ -18,12 +19,12 @@ fn icon_for(dish: Dish) -> Drawing {
   }
 }
 
-pub view Plate(dish: Dish) {
-  <span class="plate"><Icon name={icon_for(dish)}/></span>
+pub view Plate(pick: Pick) {
+  <span class="plate"><Icon name={icon_for(pick)}/></span>
 }
 
 // The plates that slide onto the tray when dinner is served.
-pub view Servings(dish: Dish, tray: TrayPlan) {
+pub view Servings(pick: Pick, tray: TrayPlan) {
   live middle = tray.corner + tray.size / 2.0
 
   <g class="servings" transform="translate({@middle.x} {@middle.y + 5.0})" aria-hidden="true">
@@ -32,7 +33,7 @@ pub view Servings(dish: Dish, tray: TrayPlan) {
         <g class="serving" style.animation-delay="{(2 - place) * 90}ms">
           <circle r="26"/>
           <circle r="21"/>
-          <Icon name={icon_for(dish)} x="-13" y="-13" width="26" height="26"/>
+          <Icon name={icon_for(pick)} x="-13" y="-13" width="26" height="26"/>
         </g>
       </g>
     }
