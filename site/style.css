@@ -100,6 +100,13 @@ button:not(.primary, .ghost, .plain):enabled:hover { border-color: var(--muted-f
 }
 .unit-chip svg { display: inline; width: 1em; height: 1em; margin-right: 0.2em; vertical-align: -0.12em }
 
+/* The draft's card */
+.designer [role=tabpanel] { padding: 0.6rem 0 0.3rem }
+.choices { display: flex; flex-wrap: wrap; gap: 0.3rem }
+.choices button { display: flex; align-items: center; gap: 0.25rem; padding: 0.3rem 0.35rem; border: 1px dashed var(--rule); border-radius: 1.2rem; font-size: 0.85rem }
+.choices [aria-pressed=true] { border: 1px solid var(--good); color: var(--good) }
+.choices [aria-pressed=false] .unit-chip { background: none; color: var(--muted-foreground) }
+
 /* The Cook button and its report */
 /* The report comes below the buttons, or above them on a phone, so that they never move. */
 .verdict { display: flex; flex-direction: column-reverse }

@@ -1,11 +1,12 @@
 // The keyboard's shortcuts.
 import widgets/shortcuts
+import ./drafting
 import ./game
 import ./hand
 import ./rules/grid { Direction }
 import ./service
 
-pub type Action = move(Direction) | turn | flip | send_back | let_go | undo | redo | cook
+pub type Action = move(Direction) | turn | flip | send_back | fix | let_go | undo | redo | cook
 
 pub const all_commands: List<shortcuts.Command<Action>> = [
   shortcuts.Command { id: :move(:north), label: "Move up", keys: "up" },
@@ -15,6 +16,7 @@ pub const all_commands: List<shortcuts.Command<Action>> = [
   shortcuts.Command { id: :turn, label: "Turn", keys: "r" },
   shortcuts.Command { id: :flip, label: "Flip the hinge", keys: "f" },
   shortcuts.Command { id: :send_back, label: "Send back", keys: "backspace" },
+  shortcuts.Command { id: :fix, label: "Fix, in a draft", keys: "x" },
   shortcuts.Command { id: :let_go, label: "Let go", keys: "escape" },
   shortcuts.Command { id: :undo, label: "Undo", keys: "mod+z" },
   shortcuts.Command { id: :redo, label: "Redo", keys: "mod+shift+z" },
@@ -34,6 +36,7 @@ pub fn hear(event: KeyEvent) {
     :turn => game.turn()
     :flip => game.flip()
     :send_back => if game.selected is some(kind) { game.send_back(kind) }
+    :fix => drafting.fix_or_free()
     :let_go => {
       hand.let_go()
       game.select(none)

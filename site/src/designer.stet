@@ -1,19 +1,60 @@
 // The card that the draft is edited on, in place of the recipe.
+import icons { Icon }
+import widgets/tabs
+import ./drafting { Part }
 import ./game
-import ./recipe { Scroller, StepNumbers, StepRow }
+import ./recipe { Chip, Scroller, StepNumbers, StepRow }
+import ./rules/unit { Kind }
 
 pub view Designer() {
-  <section class="recipe designer" aria-label="Your draft">
+  // The arrow keys have other uses here, and mustn't move a unit as well.
+  <section class="recipe designer" aria-label="Your draft" on.focusin={game.select(none)}>
     <header>
       <hgroup><h2>"Your draft"</h2></hgroup>
-      <StepNumbers/>
+      if drafting.part == :recipe { <StepNumbers/> }
     </header>
-    <Scroller>
-      <ol>
-        for index, step in game.puzzle.steps key index {
-          <li><StepRow index={index} step={step}/></li>
+    <tabs.Tabs
+      id="parts"
+      aria-label="Parts of the draft"
+      items={Part.all}
+      selected={drafting.part}
+      on.select={drafting.show(value)}
+    >
+      view label(part) { {part.label} }
+    </tabs.Tabs>
+    <Scroller key={drafting.part}>
+      <tabs.Panel id="parts">
+        match drafting.part {
+          :units => <UnitsPart/>
+          :recipe => <RecipePart/>
         }
-      </ol>
+      </tabs.Panel>
     </Scroller>
   </section>
+}
+
+view UnitsPart() {
+  <div class="choices">
+    for kind in Kind.all {
+      <button
+        class="plain"
+        aria-pressed={game.kinds.has(kind)}
+        on.click={drafting.add_or_remove(kind)}
+      >
+        <Icon name={if game.kinds.has(kind) { icons.check } else { icons.plus }}/>
+        <Chip kind={kind}/>
+      </button>
+    }
+  </div>
+  <p class="tip">
+    "Press a unit to add it to the delivery, and again to remove it. The padlock fixes a fitted unit, so that players find it already in place."
+  </p>
+}
+
+view RecipePart() {
+  <ol>
+    for index, step in game.puzzle.steps key index {
+      <li><StepRow index={index} step={step}/></li>
+    }
+  </ol>
 }

@@ -3,6 +3,17 @@ import widgets/dialog
 import ./game
 import ./progress
 import ./rules/design { Design }
+import ./rules/unit { Kind }
+
+pub table Part | label: Str {
+  units        | "Units"
+  recipe       | "Recipe"
+}
+
+// The part of the draft that the card shows.
+pub var part = Part.units
+
+pub fn show(chosen: Part) { @part = chosen }
 
 // Returns false if the player would rather keep the draft that they have.
 pub fn start(design: Design) -> Bool {
@@ -19,4 +30,19 @@ pub fn start(design: Design) -> Bool {
 
   game.open(:draft)
   true
+}
+
+pub fn add_or_remove(kind: Kind) {
+  if game.kinds.has(kind) { return game.redesign(draft => draft.without(kind)) }
+  game.redesign(draft => draft.with_delivered(kind))
+  game.select(kind)
+}
+
+pub live can_fix =
+  game.draft is not none and game.selected_unit is some(unit) and not unit.kind.is_always_fixed()
+
+pub fn fix_or_free() {
+  if game.selected is some(kind) and @can_fix {
+    game.redesign(draft => draft.with_fixed(kind, not draft.fixed.has(kind)))
+  }
 }

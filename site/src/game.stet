@@ -6,7 +6,9 @@ import ./refusals { explain_refusal }
 import ./rules/design { Design, Refusal }
 import ./rules/grid { Cell, Direction, clockwise }
 import ./rules/kitchen { Kitchen }
-import ./rules/placing { first_place, first_place_facing, next_place }
+import ./rules/placing {
+  first_place, first_place_facing, first_place_in_the_wall, next_place, next_place_in_the_wall,
+}
 import ./rules/puzzle { Puzzle }
 import ./rules/unit { Kind, Unit }
 import ./service
@@ -47,7 +49,10 @@ pub live selected_unit: Unit? = if @selected is some(kind) {
 }
 
 pub live can_move = @selected_unit is some(unit) and not is_stuck(unit.kind)
-pub live can_turn = @can_move or (@selected?.width == 2 and @selected_unit is none)
+
+pub live can_turn =
+  (@can_move and @selected != :back_door) or (@selected?.width == 2 and @selected_unit is none)
+
 pub live can_flip = @selected_unit is some(unit) and unit.kind.can_flip()
 pub live is_untouched = @kitchen == @puzzle.kitchen_with([])
 
@@ -100,6 +105,12 @@ pub fn unfitted(kind: Kind) -> Unit {
   Unit { kind, corner: Cell { x: 0, y: 0 }, facing: @turned_on_tray.get(kind) else :south }
 }
 
+// The unit as it would stand if it were put there, or none if there's no room.
+pub fn placed(unit: Unit) -> Unit? {
+  if @draft is some(design) { return design.placed(unit) }
+  if @kitchen.has_room_for(unit) { unit } else { none }
+}
+
 pub fn put(unit: Unit) {
   if @draft is not none { return redesign(design => design.with_fitted(unit)) }
   var changed = copy @kitchen
@@ -130,14 +141,24 @@ fn refuse(why: Str) {
 }
 
 pub fn fit_anywhere(kind: Kind) {
-  if @turned_on_tray.get(kind) is some(facing)
-      and first_place_facing(@kitchen, kind, [facing]) is some(unit) {
-    put(unit)
-  } else if first_place(@kitchen, kind) is some(unit) {
+  if place_for(kind) is some(unit) {
     put(unit)
   } else {
     refuse("There's no room for the {kind.label}.")
   }
+}
+
+fn place_for(kind: Kind) -> Unit? {
+  if @draft is some(design) and kind == :back_door {
+    return first_place_in_the_wall(design, unfitted(kind))
+  }
+
+  if @turned_on_tray.get(kind) is some(facing)
+      and first_place_facing(@kitchen, kind, [facing]) is some(unit) {
+    return unit
+  }
+
+  first_place(@kitchen, kind)
 }
 
 pub fn turn() {
@@ -155,7 +176,13 @@ pub fn flip() {
 
 pub fn nudge(direction: Direction) {
   unit = @selected_unit else return
-  if next_place(@kitchen, unit, direction) is some(moved) { put(moved) }
+  next = if @draft is some(design) and unit.kind == :back_door {
+    next_place_in_the_wall(design, unit, direction)
+  } else {
+    next_place(@kitchen, unit, direction)
+  }
+
+  if next is some(moved) { put(moved) }
 }
 
 pub fn take_hint() {

@@ -26,11 +26,7 @@ pub live tray = plan_tray(game.kitchen.room, game.kinds.filter(kind => not game.
 pub live dragged: Grab? = if @grab is some(held) and held.is_drag { held } else { none }
 
 // Where the dragged unit would go if it were dropped now.
-pub live landing: Unit? = if @dragged is some(held) and game.kitchen.has_room_for(target_of(held)) {
-  target_of(held)
-} else {
-  none
-}
+pub live landing: Unit? = if @dragged is some(held) { game.placed(target_of(held)) } else { none }
 
 fn target_of(held: Grab) -> Unit { settled(held.unit, held.at + held.offset) }
 
@@ -67,9 +63,11 @@ pub fn press(event: PointerEvent) {
 
 // Picking a unit on the tray and then a tile does the same as dragging it there.
 fn press_floor(point: Point) {
+  room = game.kitchen.room
   if game.selected is some(kind)
       and not game.kitchen.units.has(kind)
-      and game.kitchen.room.floor.has(cell_at(point)) {
+      and (room.floor.has(cell_at(point))
+        or (kind == :back_door and room.walls.has(cell_at(point)))) {
     game.put(settled(game.unfitted(kind), point))
   } else {
     game.select(none)

@@ -115,6 +115,6 @@ view Instructions(step: Step) {
   </span>
 }
 
-view Chip(kind: Kind) {
+pub view Chip(kind: Kind) {
   <span class="unit-chip" data-kind={kind.name}><Icon name={icon_for(kind)}/>{kind.label}</span>
 }

@@ -1,5 +1,6 @@
 // The buttons below the kitchen, and a line about the unit that's picked.
 import icons { Drawing, Icon }
+import ./drafting
 import ./game
 
 live advice = game.refusal else advice_for_selection()
@@ -12,10 +13,15 @@ fn advice_for_selection() -> Text {
       return "Drag the {kind.label} in, or tap it again to turn it."
     }
 
+    if kind == :back_door { return "Choose a place in the outer wall for the back door." }
     return "Drag the {kind.label} in, or choose a tile for it."
   }
 
-  if game.can_move { return "Tap the {kind.label} again to turn it." }
+  if game.can_turn { return "Tap the {kind.label} again to turn it." }
+  if game.can_move {
+    return "Drag the back door along the wall, or tap it to flip it."
+  }
+
   if kind == :cat { return "Shh. The cat is asleep." }
   if game.can_flip {
     "The {kind.label} is fixed, but you can flip it."
@@ -52,6 +58,16 @@ pub view Toolbar() {
         disabled={not game.can_move}
         on.click={if game.selected is some(kind) { game.send_back(kind) }}
       />
+      if game.draft is not none {
+        <Tool
+          label="Fix in place"
+          icon={icons.lock}
+          disabled={not drafting.can_fix}
+          aria-pressed={game.selected is some(kind) and game.is_fixed(kind)}
+          data-tip-keys="X"
+          on.click={drafting.fix_or_free()}
+        />
+      }
     </div>
     <div role="group" aria-label="The whole kitchen">
       if game.draft is none {

@@ -1,5 +1,6 @@
 // Chooses a sensible way for a unit to stand, so that the player has less to correct.
-import ./grid { Direction, clockwise, opposite }
+import ./design { Design }
+import ./grid { Cell, Direction, clockwise, opposite }
 import ./kitchen { Kitchen }
 import ./room { Room }
 import ./unit { Kind, Unit }
@@ -39,4 +40,32 @@ pub fn first_place_facing(kitchen: Kitchen, kind: Kind, facings: [Direction]) ->
   }
 
   none
+}
+
+fn places_in_the_wall(draft: Design, back_door: Unit) -> List<Unit> {
+  draft.room.cells().filter_map(corner => draft.placed(Unit { ..back_door, corner }))
+}
+
+// The first place for a back door that has clear floor in front of it, or else the first of all.
+pub fn first_place_in_the_wall(draft: Design, back_door: Unit) -> Unit? {
+  places = places_in_the_wall(draft, back_door)
+  kitchen = draft.kitchen()
+  places.min_by(door => not kitchen.has_room_for(Unit { ..door, corner: door.front() }))
+}
+
+// The back door's next place in this direction. If there's none in line, it goes round a corner.
+pub fn next_place_in_the_wall(draft: Design, back_door: Unit, direction: Direction) -> Unit? {
+  places_in_the_wall(draft, back_door)
+    .filter(door => cells_beyond(back_door.corner, door.corner, direction) > 0)
+    .min_by(
+      door => (
+        cells_beyond(back_door.corner, door.corner, clockwise(direction)).abs(),
+        cells_beyond(back_door.corner, door.corner, direction),
+      )
+    )
+}
+
+fn cells_beyond(from: Cell, to: Cell, direction: Direction) -> Int {
+  way = Cell { x: 0, y: 0 }.moved(direction)
+  (Int(to.x) - from.x) * way.x + (Int(to.y) - from.y) * way.y
 }

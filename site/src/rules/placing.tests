@@ -13,3 +13,19 @@ test "a unit hops over another, and stops at the wall" {
   expect first_place(kitchen, :hob)?.corner == at(:hob, 3, 1).corner
   expect first_place(kitchen, :sink) is none
 }
+
+test "the arrow keys take the back door to every place in the outer wall" {
+  draft = Design.blank().resized(each(3, 7), each(3, 7))
+  var reached = List.filled(1, at(:back_door, 1, 0)), next = 0
+  while next < reached.size {
+    for direction in Direction.all {
+      if next_place_in_the_wall(draft, reached[next], direction) is some(door) {
+        reached.push_unique(door)
+      }
+    }
+
+    next += 1
+  }
+
+  expect reached.size == 2 * (Int(draft.room.width) + draft.room.depth) - 1
+}
