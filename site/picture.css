@@ -25,6 +25,9 @@
 .mat-stitch { fill: none; stroke: #fff3dc; stroke-dasharray: 3 3 }
 .tray { fill: light-dark(#eddfc2, #243233); stroke: light-dark(#cdb88f, #4a5f60); stroke-dasharray: 5 4 }
 .tray-label { fill: var(--muted-foreground); font-size: 7.5px; font-weight: 600; letter-spacing: 0.1em; text-transform: uppercase }
+.cells rect { fill: transparent; stroke: #9aa; stroke-dasharray: 2 3; outline: none; cursor: pointer }
+.cells rect:hover { fill: #1f8fe026 }
+.cells rect:focus-visible { stroke: #1f8fe0; stroke-dasharray: none; stroke-width: 2.8 }
 
 /* The units */
 .glides { transition: transform 0.16s ease-out }

@@ -102,6 +102,8 @@ button:not(.primary, .ghost, .plain):enabled:hover { border-color: var(--muted-f
 
 /* The draft's card */
 .designer [role=tabpanel] { padding: 0.6rem 0 0.3rem }
+.spans { display: flex; gap: 0.75rem }
+.spans > div { display: flex; align-items: center; gap: 0.25rem; border: 1px solid var(--rule); border-radius: var(--radius); white-space: nowrap }
 .choices { display: flex; flex-wrap: wrap; gap: 0.3rem }
 .choices button { display: flex; align-items: center; gap: 0.25rem; padding: 0.3rem 0.35rem; border: 1px dashed var(--rule); border-radius: 1.2rem; font-size: 0.85rem }
 .choices [aria-pressed=true] { border: 1px solid var(--good); color: var(--good) }

@@ -21,7 +21,7 @@ view Page() {
     <main>
       <div class="workshop"><Board/><Toolbar/></div>
       <aside>
-        if game.draft is none { <Recipe/> } else { <Designer/> }
+        if game.draft is some(draft) { <Designer draft={draft}/> } else { <Recipe/> }
         <Verdict/>
       </aside>
     </main>

@@ -1,4 +1,5 @@
 // The picture of the kitchen.
+import ./drafting
 import ./game
 import ./hand
 import ./picture/cook_art { Cook, Impact }
@@ -6,6 +7,7 @@ import ./picture/dish_art { Servings }
 import ./picture/layout { centre_of, length_of }
 import ./picture/room_art { RoomPlan, Tray }
 import ./picture/unit_art { Arc, At, Footprints, Oriented, Padlock, UnitArt }
+import ./room_editor { CellButtons }
 import ./rules/unit { Kind, Unit }
 import ./service
 import ./spotlight
@@ -56,6 +58,7 @@ pub view Board() {
     <Cook frame={service.frame}/>
     if service.frame.impact is some(point) { <Impact point={point}/> }
     if hand.dragged is some(held) { <Carried held={held}/> }
+    if game.draft is some(draft) and drafting.part == :room { <CellButtons room={draft.room}/> }
   </svg>
 }
 

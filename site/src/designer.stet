@@ -4,9 +4,11 @@ import widgets/tabs
 import ./drafting { Part }
 import ./game
 import ./recipe { Chip, Scroller, StepNumbers, StepRow }
+import ./room_editor { RoomPart }
+import ./rules/design { Design }
 import ./rules/unit { Kind }
 
-pub view Designer() {
+pub view Designer(draft: Design) {
   // The arrow keys have other uses here, and mustn't move a unit as well.
   <section class="recipe designer" aria-label="Your draft" on.focusin={game.select(none)}>
     <header>
@@ -25,6 +27,7 @@ pub view Designer() {
     <Scroller key={drafting.part}>
       <tabs.Panel id="parts">
         match drafting.part {
+          :room => <RoomPart room={draft.room}/>
           :units => <UnitsPart/>
           :recipe => <RecipePart/>
         }

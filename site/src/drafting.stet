@@ -3,9 +3,11 @@ import widgets/dialog
 import ./game
 import ./progress
 import ./rules/design { Design }
+import ./rules/grid { Cell }
 import ./rules/unit { Kind }
 
 pub table Part | label: Str {
+  room         | "Room"
   units        | "Units"
   recipe       | "Recipe"
 }
@@ -28,8 +30,17 @@ pub fn start(design: Design) -> Bool {
     progress.record_draft(design)
   }
 
+  @part = if design.kinds.is_empty() { :room } else { :units }
   game.open(:draft)
   true
+}
+
+// Swaps floor and wall inside the room, or moves the doorway to a cell of the outer wall.
+pub fn press_cell(cell: Cell) {
+  game.redesign(draft => {
+    if not draft.room.is_inside(cell) { return draft.with_doorway(cell) }
+    draft.with_wall(cell, draft.room.is_floor(cell))
+  })
 }
 
 pub fn add_or_remove(kind: Kind) {

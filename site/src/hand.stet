@@ -1,4 +1,5 @@
 // Picking, tapping and dragging units with a mouse or a finger.
+import ./drafting
 import ./game
 import ./picture/layout { Point, cell_at, centre_of, plan_tray, point_of, snapped_to }
 import ./rules/placing { facing_the_room }
@@ -59,6 +60,9 @@ pub fn press(event: PointerEvent) {
   }
 
   game.select(unit.kind)
+
+  // The next tap on the room is then for this unit, and not for a wall.
+  if drafting.part == :room { drafting.show(:units) }
 }
 
 // Picking a unit on the tray and then a tile does the same as dragging it there.

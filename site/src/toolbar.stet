@@ -6,8 +6,17 @@ import ./game
 live advice = game.refusal else advice_for_selection()
 live flipped_part = if game.selected == :sink { "basin" } else { "hinge" }
 
+fn general_advice() -> Text {
+  if game.draft is not none and drafting.part == :room {
+    return "Tap a cell to make it wall or floor."
+  }
+
+  if game.kinds.is_empty() { return "Add some units, and then drag them in." }
+  "Drag a unit to move it, or pick it to turn and flip it."
+}
+
 fn advice_for_selection() -> Text {
-  kind = game.selected else return "Drag a unit to move it, or pick it to turn and flip it."
+  kind = game.selected else return general_advice()
   if game.selected_unit is none {
     if game.can_turn {
       return "Drag the {kind.label} in, or tap it again to turn it."
