@@ -104,6 +104,11 @@ button:not(.primary, .ghost, .plain):enabled:hover { border-color: var(--muted-f
 .designer [role=tabpanel] { padding: 0.6rem 0 0.3rem }
 .spans { display: flex; gap: 0.75rem }
 .spans > div { display: flex; align-items: center; gap: 0.25rem; border: 1px solid var(--rule); border-radius: var(--radius); white-space: nowrap }
+.designer > header { margin-bottom: 0.4rem }
+.designer input[aria-label=Title] { width: 100%; min-width: 0; margin-top: 0.3rem; font-family: var(--font-heading); font-size: 1.1rem }
+.step-row { display: flex; flex: 1; align-items: center; min-width: 0 }
+.step-row .step { flex: 1; width: auto; margin-inline: 0 }
+.step-form fieldset { display: flex; flex-flow: row wrap; gap: 0.5rem 1rem }
 .choices { display: flex; flex-wrap: wrap; gap: 0.3rem }
 .choices button { display: flex; align-items: center; gap: 0.25rem; padding: 0.3rem 0.35rem; border: 1px dashed var(--rule); border-radius: 1.2rem; font-size: 0.85rem }
 .choices [aria-pressed=true] { border: 1px solid var(--good); color: var(--good) }

@@ -3,9 +3,10 @@ import icons { Icon }
 import widgets/tabs
 import ./drafting { Part }
 import ./game
-import ./recipe { Chip, Scroller, StepNumbers, StepRow }
+import ./recipe { Chip, Scroller, StepNumbers }
+import ./recipe_editor { RecipePart }
 import ./room_editor { RoomPart }
-import ./rules/design { Design }
+import ./rules/design { Design, is_written, max_title }
 import ./rules/unit { Kind }
 
 pub view Designer(draft: Design) {
@@ -13,6 +14,16 @@ pub view Designer(draft: Design) {
   <section class="recipe designer" aria-label="Your draft" on.focusin={game.select(none)}>
     <header>
       <hgroup><h2>"Your draft"</h2></hgroup>
+      <input
+        aria-label="Title"
+        aria-invalid={not draft.title.is_empty() and not is_written(draft.title, max_title)}
+        placeholder="A title, of up to {max_title} characters"
+        dir="auto"
+        autocomplete="off"
+        value={draft.title}
+        on.input={game.retitle(value)}
+        on.blur={game.stop_typing()}
+      />
       if drafting.part == :recipe { <StepNumbers/> }
     </header>
     <tabs.Tabs
@@ -29,7 +40,7 @@ pub view Designer(draft: Design) {
         match drafting.part {
           :room => <RoomPart room={draft.room}/>
           :units => <UnitsPart/>
-          :recipe => <RecipePart/>
+          :recipe => <RecipePart draft={draft}/>
         }
       </tabs.Panel>
     </Scroller>
@@ -52,12 +63,4 @@ view UnitsPart() {
   <p class="tip">
     "Press a unit to add it to the delivery, and again to remove it. The padlock fixes a fitted unit, so that players find it already in place."
   </p>
-}
-
-view RecipePart() {
-  <ol>
-    for index, step in game.puzzle.steps key index {
-      <li><StepRow index={index} step={step}/></li>
-    }
-  </ol>
 }

@@ -59,3 +59,17 @@ test "the designer can move the cat, but not free it" {
   expect place_of(tab, :cat) == "row 2, column 2"
   expect tab.attribute("Fix in place", "aria-pressed") == "true"
 }
+
+test "a spell of typing in the title is one edit, and is saved as it's typed" {
+  tab = open_draft(beans_on_toast())
+  for title in ["C", "Cr", "Crêpes"] { tab.type("Title", title) }
+  tab.click("Units")
+  tab.type("Title", "Crêpes for six")
+  tab.click("Undo")
+  expect tab.value("Title") == "Crêpes"
+  tab.click("Undo")
+  expect tab.value("Title") == "Beans on Toast" and tab.is_disabled("Undo")
+  tab.type("Title", "Waffles")
+  tab.reload()
+  expect tab.value("Title") == "Waffles"
+}

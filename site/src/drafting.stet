@@ -4,6 +4,7 @@ import ./game
 import ./progress
 import ./rules/design { Design }
 import ./rules/grid { Cell }
+import ./rules/scene { Step }
 import ./rules/unit { Kind }
 
 pub table Part | label: Str {
@@ -56,4 +57,24 @@ pub fn fix_or_free() {
   if game.selected is some(kind) and @can_fix {
     game.redesign(draft => draft.with_fixed(kind, not draft.fixed.has(kind)))
   }
+}
+
+// An index that's one past the last adds a step.
+pub fn write_step(index: Size, step: Step) {
+  change_steps(steps => if index < steps.size { steps[index] = step } else { steps.push(step) })
+}
+
+pub fn remove_step(index: Size) { change_steps(steps => _ = steps.remove(index)) }
+
+pub fn move_step(from: Size, to: Size) {
+  change_steps(steps => {
+    moved = steps.remove(from)
+    steps.insert(to, moved)
+  })
+}
+
+fn change_steps(change: fn(edit List<Step>)) {
+  var steps = copy game.puzzle.steps
+  change(edit steps)
+  game.redesign(draft => draft.with_steps(steps))
 }

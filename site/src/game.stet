@@ -199,6 +199,20 @@ pub fn redesign(edited: fn(Design) -> Design fails Refusal) {
   change_to(:design(changed))
 }
 
+// A spell of typing is one step to undo.
+var is_typing = false
+
+pub fn retitle(title: Str) {
+  design = copy (@draft else return)
+  change_to(
+    :design(Design { ..design, title }),
+    is_new_step: not (@is_typing and @history.can_undo()),
+  )
+  @is_typing = true
+}
+
+pub fn stop_typing() { @is_typing = false }
+
 pub fn step_back() {
   if begin_move() and @history.undo(edit @work) { note_change() }
 }
@@ -217,14 +231,16 @@ fn begin_move() -> Bool {
   (@pick, @work) == shown
 }
 
-fn change_to(take changed: Work) {
+fn change_to(take changed: Work, is_new_step: Bool = true) {
   @refusal = none
   if not begin_move() or changed == @work { return }
-  @history.record(replace(edit @work, changed))
+  before = replace(edit @work, changed)
+  if is_new_step { @history.record(before) }
   note_change()
 }
 
 fn note_change() {
+  stop_typing()
   @refusal = none
   match copy @work {
     :play(_, fitted) => progress.record_layout(@pick, fitted.units.values())

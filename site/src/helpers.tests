@@ -118,3 +118,17 @@ pub fn dinner_in(tab: BrowserTab) -> Text { tab.texts(css(".recipe h2"))[0] }
 pub fn kitchen_in(tab: BrowserTab) -> List<Text> {
   Kind.all.filter(kind => tab.count(piece(kind)) == 1).map(kind => place_of(tab, kind))
 }
+
+// `units` has the step's station and its doors.
+pub fn add_step(tab: BrowserTab, words: Str, units: [Str]) {
+  tab.click("Add a step")
+  tab.type("Words", words)
+  for label in units { tab.click(label) }
+  tab.click("Save")
+}
+
+pub fn move_step_down(tab: BrowserTab, number: Int, places: Int) {
+  tab.press_in(css(".designer li:nth-child({number}) button:not(.step-row *)"), "space")
+  for _ in 0..places { tab.press("down") }
+  tab.press("space")
+}

@@ -105,7 +105,7 @@ pub view StepRow(index: Int, step: Step) {
 }
 
 view Instructions(step: Step) {
-  <strong>{step.words}</strong>
+  <strong dir="auto">{step.words}</strong>
   <span class="needs">
     "Stand at " <Chip kind={step.station}/> " and open "
     for position, kind in step.open key position {
