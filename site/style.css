@@ -160,6 +160,8 @@ dialog.help { width: 50rem; max-width: calc(100vw - 1.5rem) }
 .tally { color: var(--muted-foreground); font-variant-numeric: tabular-nums }
 .menu ol { display: grid; grid-template-columns: repeat(auto-fill, minmax(8.2rem, 1fr)); gap: 0.5rem; padding: 0; list-style: none }
 .menu li { margin: 0 }
+.own li { display: grid; grid-template: 1fr auto / minmax(0, 1fr); text-align: center }
+.choice, .report, h2 { overflow-wrap: anywhere }
 .designing { margin-block: 0.75rem }
 .designing button { height: auto; max-width: 100%; white-space: normal; overflow-wrap: anywhere }
 .choice {

@@ -7,6 +7,7 @@ import ./menu { Dish, Pick }
 import ./picture/dish_art { Plate }
 import ./progress
 import ./rules/design { Design }
+import ./toolbar { Tool }
 
 pub view MenuButton() {
   var is_open = false
@@ -42,6 +43,14 @@ pub view MenuButton() {
           <li><Choice pick={:dish(dish)} on.choose={choose(:dish(dish))}/></li>
         }
       </ol>
+      if not progress.own_dinners().is_empty() {
+        <h3>"Your dinners"</h3>
+        <ol class="own" tabindex="-1">
+          for dinner in progress.own_dinners() key dinner {
+            <OwnDinner dinner={dinner} on.choose={choose(value)}/>
+          }
+        </ol>
+      }
     </dialog.Dialog>
   }
 }
@@ -74,6 +83,24 @@ view Designing(on.choose: Pick) {
       <button on.click={on.choose(:draft)}>"Back to the draft"</button>
     }
   </div>
+}
+
+view OwnDinner(dinner: Design, on.choose: Pick) {
+  action copy_to_draft() {
+    skip if running
+
+    puzzle = dinner.puzzle()
+    kitchen = puzzle.kitchen_with(progress.layout_of(:own(dinner)))
+    if await drafting.start(Design.of(dinner.title, puzzle, kitchen)) { await on.choose(:draft) }
+  }
+
+  <li>
+    <Choice pick={:own(dinner)} on.choose={on.choose(:own(dinner))}/>
+    <div role="group" aria-label={dinner.title}>
+      <Tool label="Copy to the draft" icon={icons.pencil_ruler} on.click={copy_to_draft()}/>
+      <Tool label="Delete this dinner" icon={icons.trash_2} on.click={drafting.delete(dinner)}/>
+    </div>
+  </li>
 }
 
 view Choice(pick: Pick, on.choose) {

@@ -1,11 +1,13 @@
-// Starting the draft, and the edits that only its designer can make.
+// Starting the draft, the edits that only its designer can make, and what becomes of it.
 import widgets/dialog
 import ./game
 import ./progress
 import ./rules/design { Design }
+import ./rules/finishing { lacking_to_finish }
 import ./rules/grid { Cell }
 import ./rules/scene { Step }
 import ./rules/unit { Kind }
+import ./service
 
 pub table Part | label: Str {
   room         | "Room"
@@ -77,4 +79,27 @@ fn change_steps(change: fn(edit List<Step>)) {
   var steps = copy game.puzzle.steps
   change(edit steps)
   game.redesign(draft => draft.with_steps(steps))
+}
+
+pub fn finish() {
+  if not game.begin_move() { return }
+  draft = copy (game.draft else return)
+  service.clear_up()
+  if service.objects_to("finish", draft, lacking_to_finish(draft)) { return }
+  progress.record_finish(draft)
+  game.open(:own(draft))
+}
+
+pub action delete(dinner: Design) {
+  skip if running
+
+  is_sure = await dialog.confirm(
+    "Delete {dinner.title}?",
+    detail: "Its kitchen and its score will go too.",
+    accept: "Delete",
+    is_destructive: true,
+  )
+  if not is_sure { return }
+  progress.delete(dinner)
+  game.catch_up()
 }

@@ -1,8 +1,10 @@
 import test_tabs { css, open_tab }
 import ./helpers {
-  choose, cook_quickly, dinner_in, drag_to, fit_first_kitchen, kitchen_in, piece, place_of,
-  saved_in, start_draft,
+  add_step, delete_own, fit, open_draft, own_dinners_in, report_in, take_every_hint, choose,
+  cook_quickly, dinner_in, drag_to, fit_first_kitchen, kitchen_in, piece, place_of, saved_in,
+  start_draft,
 }
+import ./rules/helpers as layouts { at, beans_on_toast }
 
 with test_tabs
 
@@ -47,4 +49,87 @@ test "the draft outlasts a reload, can be returned to, and is only replaced afte
   start_draft(tab, "blank")
   tab.click("Replace")
   expect kitchen_in(tab).is_empty() and tab.is_disabled("Undo") and tab.count(css("dialog")) == 0
+}
+
+test "Beans on Toast is designed from a blank draft, finished once it's served, and then played" {
+  set_time_limit(120s)
+  tab = open_tab("/")
+  start_draft(tab, "blank")
+  tab.type("Title", "Beans on Toast")
+  for label in ["Row 3, column 4, floor", "Units", "hob", "cupboard", "fridge"] { tab.click(label) }
+  fit(tab, at(:hob, 1, 1))
+  tab.click("Fix in place")
+  fit(tab, at(:cupboard, 3, 3, facing: :west, hinge: :right))
+  fit(tab, at(:fridge, 1, 3, facing: :east))
+  tab.click("Cook")
+  expect report_in(tab) == "Not ready to cook / The recipe has no steps."
+  tab.click("Recipe")
+  add_step(tab, "Find the tin", ["hob", "cupboard"])
+  add_step(tab, "Butter and stir", ["hob", "fridge", "cupboard"])
+  clash = "The fridge door hits the cupboard door."
+  expect cook_quickly(tab) == "Stopped at step 2: Butter and stir / {clash}"
+  tab.click("Finish")
+  expect report_in(tab)
+    == "Not ready to finish / This layout doesn't serve dinner, and stops at step 2. {clash}"
+
+  fit(tab, at(:fridge, 3, 1, hinge: :right))
+  expect cook_quickly(tab).starts_with("Dinner is served, in 15 paces!")
+  for label in ["Units", "oven", "Finish"] { tab.click(label) }
+  expect report_in(tab) == "Not ready to finish / Still waiting to be fitted: the oven."
+  for label in ["oven", "Finish"] { tab.click(label) }
+  expect saved_in(tab).own.keys() == [beans_on_toast()] and saved_in(tab).draft is none
+  for _ in 0..2 {
+    expect dinner_in(tab) == "Beans on Toast"
+    expect kitchen_in(tab)
+      == ["in the delivery", "in the delivery", "row 1, column 1, facing south"]
+    expect own_dinners_in(tab) == ["Beans on Toast: Not served yet"]
+    tab.reload()
+  }
+
+  take_every_hint(tab)
+  expect cook_quickly(tab).starts_with("Dinner is served, in 15 paces! / That's as brisk")
+  expect own_dinners_in(tab) == ["Beans on Toast: 15 paces, starred"]
+  expect tab.texts(css(".tally")) == ["0/10"] and not tab.is_visible("Next dinner")
+}
+
+test "walls that cut floor off stop Cook and Finish, until they're undone" {
+  tab = open_draft(beans_on_toast())
+  for label in ["Room", "Row 1, column 3, floor"] { tab.click(label) }
+  expect place_of(tab, :fridge) == "in the delivery"
+  for label in ["Row 2, column 3, floor", "Cook"] { tab.click(label) }
+  why = "Walls cut 2 cells of floor off from the doorway: row 1, column 4 and row 2, column 4."
+  expect report_in(tab) == "Not ready to cook / {why}"
+  tab.click("Finish")
+  expect report_in(tab) == "Not ready to finish / {why} Still waiting to be fitted: the fridge."
+  for _ in 0..2 { tab.click("Undo") }
+  expect cook_quickly(tab).starts_with("Dinner is served, in 15 paces!")
+}
+
+test "a copy that's finished with a better kitchen is another dinner, and deleting it spares the first" {
+  tab = open_draft(beans_on_toast())
+  tab.click("Finish")
+  take_every_hint(tab)
+  tab.press_in(piece(:fridge), "left")
+  expect cook_quickly(tab)
+    == "Dinner is served, in 13 paces! / That beats the chef's 15, and earns a star."
+  kitchen = kitchen_in(tab)
+  if each(true, false) {
+    start_draft(tab, "from Beans on Toast")
+  } else {
+    for label in ["Menu", "Copy to the draft"] { tab.click(label) }
+  }
+
+  tab.click("Finish")
+  delete_own(tab, 2, answer: "Cancel")
+  expect own_dinners_in(tab)
+    == ["Beans on Toast: 13 paces, starred", "Beans on Toast: Not served yet"]
+  expect saved_in(tab).own.keys().map(dinner => dinner.puzzle().chefs_paces()) == [15, 13]
+
+  delete_own(tab, 2)
+  expect dinner_in(tab) == "Midnight Toast"
+  tab.reload()
+  expect own_dinners_in(tab) == ["Beans on Toast: 13 paces, starred"]
+  tab.click("Menu")
+  tab.click(css(".own .choice"))
+  expect kitchen_in(tab) == kitchen
 }

@@ -224,7 +224,7 @@ pub fn step_forward() {
 // Every move starts here, and makes this the dinner that a reload opens. Saving that also brings in
 // whatever the tab missed while it was asleep. If that changes what's open, this returns false,
 // since the move was meant for what was there before.
-fn begin_move() -> Bool {
+pub fn begin_move() -> Bool {
   shown = (copy @pick, copy @work)
   progress.record_visit(shown.0)
   catch_up()

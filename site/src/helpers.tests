@@ -57,8 +57,10 @@ pub fn cook_quickly(tab: BrowserTab) -> Text {
   tab.press("c")
   tab.click("Skip to the end")
   wait(100ms)
-  tab.texts(css(".report > :is(strong, p)")).join(" / ")
+  report_in(tab)
 }
+
+pub fn report_in(tab: BrowserTab) -> Text { tab.texts(css(".report > :is(strong, p)")).join(" / ") }
 
 // Serves the first dinner in the chef's 12 paces.
 pub fn fit_first_kitchen(tab: BrowserTab) {
@@ -69,7 +71,7 @@ pub fn fit_first_kitchen(tab: BrowserTab) {
 
 pub fn choose(tab: BrowserTab, number: Int) {
   tab.click("Menu")
-  tab.click(css(".menu li:nth-child({number}) button"))
+  tab.click(css(".menu ol:not(.own) li:nth-child({number}) button"))
 }
 
 pub fn take_every_hint(tab: BrowserTab) {
@@ -131,4 +133,34 @@ pub fn move_step_down(tab: BrowserTab, number: Int, places: Int) {
   tab.press_in(css(".designer li:nth-child({number}) button:not(.step-row *)"), "space")
   for _ in 0..places { tab.press("down") }
   tab.press("space")
+}
+
+// Each entry under "Your dinners", as its title, its score and any star.
+pub fn own_dinners_in(tab: BrowserTab) -> List<Text> {
+  tab.click("Menu")
+  var entries = List<Text>()
+  for number in 1..=tab.count(css(".own li")) {
+    entry = ".own li:nth-child({number})"
+    star = if tab.count(css("{entry} [data-medal=starred]")) == 1 { ", starred" } else { "" }
+    entries.push(tab.texts(css("{entry} :is(strong, small)")).join(": ") + star)
+  }
+
+  tab.click("Close")
+  entries
+}
+
+pub fn delete_own(tab: BrowserTab, number: Int, answer: Str = "Delete") {
+  tab.click("Menu")
+  tab.click(css(".own li:nth-child({number}) [aria-label='Delete this dinner']"))
+  for label in [answer, "Close"] { tab.click(label) }
+}
+
+// Drags a narrow unit to its cell, and then turns and flips it by the keys.
+pub fn fit(tab: BrowserTab, unit: Unit) {
+  drag_to(tab, unit.kind, unit.corner.x, unit.corner.y)
+  for _ in 0..3 {
+    if not place_of(tab, unit.kind).contains("facing {unit.facing.name}") { tab.press("r") }
+  }
+
+  if place_of(tab, unit.kind).ends_with(unit.flipped().hinge.name) { tab.press("f") }
 }

@@ -17,6 +17,8 @@ pub fn has(pick: Pick) -> Bool { @store.value.has(pick) }
 
 pub fn draft() -> Design? { @store.value.draft }
 
+pub fn own_dinners() -> List<Design> { @store.value.own.keys() }
+
 pub fn layout_of(pick: Pick) -> List<Unit> { @store.value.played(pick).layout }
 
 pub fn best_paces(pick: Pick) -> Int? { @store.value.played(pick).best_paces }
@@ -46,3 +48,7 @@ pub fn record_first_draft(design: Design) -> Bool {
     true
   })
 }
+
+pub fn record_finish(dinner: Design) { @store.change(saved => saved.record_finish(dinner)) }
+
+pub fn delete(dinner: Design) { @store.change(saved => saved.delete(dinner)) }

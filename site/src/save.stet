@@ -75,6 +75,11 @@ pub fn Saved.add(edit self, dinner: Design) {
   if is_finished(dinner) and not @own.has(dinner) { @own[dinner] = Played {} }
 }
 
+pub fn Saved.record_finish(edit self, dinner: Design) {
+  @add(dinner)
+  if @draft == dinner and @own.has(dinner) { @draft = none }
+}
+
 pub fn Saved.delete(edit self, dinner: Design) {
   @own.retain((other, _) => other != dinner)
   if @latest_design == Pick.own(dinner) { @latest_design = none }

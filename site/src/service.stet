@@ -1,13 +1,20 @@
 // Cooking dinner in the kitchen as it stands.
 import ./game
 import ./progress
+import ./refusals { explain_lack }
+import ./rules/design { Design }
 import ./rules/dinner { Dinner, cook }
+import ./rules/finishing { Lack, lacking_to_cook }
 import ./rules/unit { Kind }
 import ./show/director { film_of, opening_frame }
 import ./show/projector
 
 // This is set once the dinner has been acted out, so as not to give away the ending.
 pub var outcome: Dinner? = none
+
+// Why the draft wasn't cooked, or wasn't finished.
+pub data Objection { heading: Text, reasons: List<Text> }
+pub var objection: Objection? = none
 
 pub live is_served = @outcome is some(result) and result.failure is none
 
@@ -19,7 +26,8 @@ pub live current_step: Int? = projector.frame?.step
 pub action serve() {
   skip if running
 
-  @outcome = none
+  (@outcome, @objection) = (none, none)
+  if game.draft is some(draft) and objects_to("cook", draft, lacking_to_cook(draft)) { return }
   (pick, kitchen) = (copy game.pick, copy game.kitchen)
   result = cook(kitchen, game.puzzle.steps)
   await projector.play(film_of(kitchen, game.puzzle.steps, result))
@@ -33,7 +41,15 @@ pub action serve() {
 pub fn clear_up() {
   serve.stop()
   projector.clear()
-  @outcome = none
+  (@outcome, @objection) = (none, none)
+}
+
+// Tells the player what the draft lacks, and returns whether that's anything.
+pub fn objects_to(deed: Str, draft: Design, lacks: [Lack]) -> Bool {
+  if lacks.is_empty() { return false }
+  reasons = lacks.map(lack => explain_lack(draft, lack))
+  @objection = Objection { heading: "Not ready to {deed}", reasons }
+  true
 }
 
 pub fn is_blamed(kind: Kind) -> Bool {

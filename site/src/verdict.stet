@@ -1,5 +1,6 @@
 // The Cook button, and what came of pressing it.
 import icons { Icon }
+import ./drafting
 import ./game
 import ./picture/dish_art { Plate }
 import ./rules/dinner { Failure }
@@ -15,7 +16,12 @@ fn cook_or_skip() {
 pub view Verdict() {
   <div class="verdict">
     <div role="status">
-      if service.outcome is some(result) {
+      if service.objection is some(objection) {
+        <div class="report blocked">
+          <strong>{objection.heading}</strong>
+          <p>{objection.reasons.join(" ")}</p>
+        </div>
+      } else if service.outcome is some(result) {
         if result.failure is some(failure) {
           <Blocked failure={failure}/>
         } else {
@@ -32,7 +38,11 @@ pub view Verdict() {
           if service.outcome is none { "Cook" } else { "Cook again" }
         }
       </button>
-      if service.is_served and game.pick is :dish(dish) and dish.next() is some(next) {
+      if game.draft is not none {
+        <button class.primary={service.is_served} on.click={drafting.finish()}>
+          <Icon name={icons.check}/>"Finish"
+        </button>
+      } else if service.is_served and game.pick is :dish(dish) and dish.next() is some(next) {
         <button class="primary" on.click={game.open(:dish(next))}>
           "Next dinner"<Icon name={icons.arrow_right}/>
         </button>
@@ -59,7 +69,9 @@ view Served(paces: Int) {
     <p>
       if game.draft is not none {
         "Finish now, and this becomes the chef's kitchen."
-      } else if paces <= @par {
+      } else if paces < @par {
+        "That beats the chef's {@par}, and earns a star."
+      } else if paces == @par {
         "That's as brisk as the chef's own kitchen, and earns a star."
       } else {
         "The chef's kitchen takes {@par}. Match that for a star."
