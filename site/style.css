@@ -155,6 +155,7 @@ dialog > header { display: flex; align-items: center; justify-content: space-bet
 dialog h2 { margin: 0; font-family: var(--font-heading); font-size: 1.6rem }
 dialog.menu { width: 50rem; max-width: calc(100vw - 1.5rem) }
 dialog.help { width: 50rem; max-width: calc(100vw - 1.5rem) }
+.link-dialog textarea { display: block; width: 100%; height: 7rem; margin-block: 0.75rem; font-size: 0.8rem; word-break: break-all }
 .help .columns { --column-width: 14rem; --gap: 2rem }
 .help :is(p, li) { margin: 0 0 0.6rem }
 .tally { color: var(--muted-foreground); font-variant-numeric: tabular-nums }

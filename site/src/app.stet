@@ -8,6 +8,7 @@ import ./designer { Designer }
 import ./game
 import ./help { HelpButton }
 import ./recipe { Recipe }
+import ./sharing { Sharing }
 import ./toolbar { Toolbar }
 import ./verdict { Verdict }
 
@@ -25,6 +26,7 @@ view Page() {
         <Verdict/>
       </aside>
     </main>
+    <Sharing/>
     <dialog.ConfirmDialog/>
     <tooltips.Tooltips/>
   </div>

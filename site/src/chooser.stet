@@ -7,6 +7,7 @@ import ./menu { Dish, Pick }
 import ./picture/dish_art { Plate }
 import ./progress
 import ./rules/design { Design }
+import ./sharing
 import ./toolbar { Tool }
 
 pub view MenuButton() {
@@ -97,6 +98,7 @@ view OwnDinner(dinner: Design, on.choose: Pick) {
   <li>
     <Choice pick={:own(dinner)} on.choose={on.choose(:own(dinner))}/>
     <div role="group" aria-label={dinner.title}>
+      <Tool label="Copy link" icon={icons.link} on.click={sharing.copy_link(dinner)}/>
       <Tool label="Copy to the draft" icon={icons.pencil_ruler} on.click={copy_to_draft()}/>
       <Tool label="Delete this dinner" icon={icons.trash_2} on.click={drafting.delete(dinner)}/>
     </div>

@@ -48,4 +48,7 @@ view Rules() {
     "Then the doors shut, so two arcs may overlap if no step needs them both. Point at a step, or tap it, to see just its own."
   </p>
   <p>"Serve dinner in as few paces as the chef to earn a star."</p>
+  <p>
+    "You can design a dinner of your own from the menu. Finish it, and copy its link for a friend."
+  </p>
 }

@@ -51,4 +51,6 @@ pub fn record_first_draft(design: Design) -> Bool {
 
 pub fn record_finish(dinner: Design) { @store.change(saved => saved.record_finish(dinner)) }
 
+pub fn add(dinner: Design) { @store.change(saved => saved.add(dinner)) }
+
 pub fn delete(dinner: Design) { @store.change(saved => saved.delete(dinner)) }

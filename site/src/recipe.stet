@@ -6,6 +6,7 @@ import ./picture/unit_art { icon_for }
 import ./rules/scene { Step }
 import ./rules/unit { Kind }
 import ./service
+import ./sharing
 import ./spotlight
 
 pub view Recipe() {
@@ -25,6 +26,13 @@ pub view Recipe() {
     </header>
     <Scroller key={game.pick}>
       if game.pick is :dish(dish) { <p class="tip">{tip_for(dish)}</p> }
+      if game.pick is :own(dinner) {
+        <p class="tip">
+          <button class="small" on.click={sharing.copy_link(dinner)}>
+            <Icon name={icons.link}/>"Copy link"
+          </button>
+        </p>
+      }
       <ol>
         for index, step in game.puzzle.steps key index {
           <li><StepRow index={index} step={step}/></li>
