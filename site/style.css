@@ -36,8 +36,8 @@ html, body { background: var(--paper) }
 main { display: grid; grid-template-columns: minmax(0, 1fr) min(27.5rem, 40%); gap: 1.5rem }
 .workshop { display: grid; grid-template-rows: minmax(0, 1fr) auto; gap: 0.5rem; min-height: 0 }
 aside { display: flex; flex-direction: column; gap: 0.75rem; min-height: 0; padding-top: clamp(0px, 20dvh - 7rem, 4rem) }
-button:not(.primary, .ghost, .plain) { border: 1px solid var(--rule); background: var(--sheet) }
-button:not(.primary, .ghost, .plain):enabled:hover { border-color: var(--muted-foreground) }
+button:not(.primary, .ghost, .plain, [role=tab], :where(.designer li *)) { border: 1px solid var(--rule); background: var(--sheet) }
+button:not(.primary, .ghost, .plain, [role=tab], :where(.designer li *)):enabled:hover { border-color: var(--muted-foreground) }
 
 /* The toolbar */
 .toolbar { display: flex; flex-wrap: wrap; justify-content: center; gap: 0.4rem 1.5rem }
@@ -106,6 +106,7 @@ button:not(.primary, .ghost, .plain):enabled:hover { border-color: var(--muted-f
 .spans > div { display: flex; align-items: center; gap: 0.25rem; border: 1px solid var(--rule); border-radius: var(--radius); white-space: nowrap }
 .designer > header { margin-bottom: 0.4rem }
 .designer input[aria-label=Title] { width: 100%; min-width: 0; margin-top: 0.3rem; font-family: var(--font-heading); font-size: 1.1rem }
+.designer ul { margin-bottom: 0.5rem }
 .step-row { display: flex; flex: 1; align-items: center; min-width: 0 }
 .step-row .step { flex: 1; width: auto; margin-inline: 0 }
 .step-form fieldset { display: flex; flex-flow: row wrap; gap: 0.5rem 1rem }
@@ -216,6 +217,13 @@ dialog.help { width: 50rem; max-width: calc(100vw - 1.5rem) }
   .step, .step-gauge { margin-block: 0; padding-block: 0.25rem; gap: 0 0.5rem; font-size: inherit; line-height: 1.3 }
   .step-gauge { display: grid; visibility: hidden; width: auto; margin: 1px 0.1rem }
   .needs { font-size: 0.75rem; line-height: 1.75 }
+
+  .designer { grid-template-rows: auto auto 1fr }
+  .designer > header { margin: 0 }
+  .designer hgroup, .designer input:focus ~ .step-numbers { display: none }
+  .designer [role=tablist] { padding-inline: 0.7rem }
+  .designer :is([role=tab], header input) { height: 2.2rem; min-height: 0; padding-block: 0 }
+  .designer .scroller { min-height: 8rem }
 
   .verdict { position: sticky; bottom: 0; flex-direction: column; margin: 0 -0.75rem; padding: 0.2rem 0.75rem 0.4rem; background: var(--paper) }
   .verdict-buttons button { min-height: 2.75rem }
