@@ -192,7 +192,7 @@ dialog.help { width: 50rem; max-width: calc(100vw - 1.5rem) }
   .page { grid-template-columns: minmax(0, 1fr); max-height: none; gap: 0; padding: 0.4rem 0.75rem 0 }
   .masthead { gap: 0 }
   .masthead h1 { font-size: 1.15rem }
-  .masthead button, .toolbar button { height: 2.5rem; min-height: 0; padding-inline: 0.55rem; font-size: 0.9rem }
+  .masthead > button, .toolbar button { height: 2.5rem; min-height: 0; padding-inline: 0.55rem; font-size: 0.9rem }
   .toolbar button { gap: 0.25rem; padding-inline: 0.45rem }
   .masthead .icon, .toolbar .icon { width: 2.2rem; min-width: 0; padding: 0 }
   main { display: flex; flex-direction: column; gap: 0.2rem }
