@@ -1,3 +1,4 @@
+import json
 import test_tabs { css, open_tab }
 import ./helpers {
   add_step, delete_own, fit, open_draft, own_dinners_in, report_in, take_every_hint, choose,
@@ -132,4 +133,33 @@ test "a copy that's finished with a better kitchen is another dinner, and deleti
   tab.click("Menu")
   tab.click(css(".own .choice"))
   expect kitchen_in(tab) == kitchen
+}
+
+test "a tab that missed the draft's being changed or finished drops its next edit, or its Finish" {
+  tab = open_draft(beans_on_toast())
+  var missed = saved_in(tab)
+  if each(true, false) {
+    missed.record_finish(beans_on_toast())
+  } else {
+    missed.draft = Design.blank()
+  }
+
+  tab.store(:local, "every-door", json.encode(missed), is_heard: false)
+  match each(0..3) {
+    0 => tab.click("oven")
+    1 => tab.press_in(piece(:fridge), "f")
+    else => tab.click("Finish")
+  }
+
+  shown = (dinner_in(tab), kitchen_in(tab))
+  tab.reload()
+  expect saved_in(tab) == missed and (dinner_in(tab), kitchen_in(tab)) == shown
+}
+
+test "a move doesn't bring back a dinner that another tab has deleted" {
+  tab = open_draft(beans_on_toast())
+  tab.click("Finish")
+  tab.store(:local, "every-door", `{"latest":"souffle"}`, is_heard: each(true, false))
+  tab.press_in(piece(:fridge), "enter")
+  expect dinner_in(tab) == "Cheese Soufflé" and saved_in(tab).own.is_empty()
 }

@@ -1,5 +1,10 @@
 import test_tabs
-import ./helpers { cook_quickly, expect_steps_beside_their_arcs, open_kitchen, piece }
+import ./helpers {
+  cook_quickly, expect_steps_beside_their_arcs, open_kitchen, piece, drag_to, open_draft, place_of,
+  take_every_hint,
+}
+import ./rules/design { Design }
+import ./rules/helpers as layouts { at }
 
 with test_tabs
 
@@ -11,4 +16,48 @@ test "on a phone, any step of The Feast is read with its arcs in view, even unde
   tab.press_in(piece(:oven), "f")
   expect cook_quickly(tab).starts_with("Stopped")
   expect_steps_beside_their_arcs(tab, feast.steps)
+}
+
+fn largest_draft() -> Design {
+  units = [
+    at(:larder, 3, 1),
+    at(:back_door, 6, 0),
+    at(:fridge, 1, 3, facing: :east),
+    at(:oven, 1, 5, facing: :east),
+    at(:cupboard, 7, 3, facing: :west),
+    at(:freezer, 7, 5, facing: :west),
+    at(:drawers, 4, 7, facing: :north),
+    at(:dishwasher, 6, 7, facing: :north),
+    at(:hob, 4, 4),
+    at(:worktop, 1, 1),
+    at(:sink, 7, 6, facing: :west),
+    at(:cat, 7, 1),
+  ]
+  var draft = Design { ..Design.blank(), title: "W".repeat(40) }.resized(7, 7)
+  for unit in units { draft = draft.with_delivered(unit.kind).with_fitted(unit) }
+  step = Step {
+    words: "W".repeat(60),
+    station: :hob,
+    open: [:fridge, :oven, :cupboard, :freezer, :drawers],
+  }
+
+  draft.with_steps(List.filled(6, step))
+}
+
+test "the largest dinner's whole delivery can be picked up, and a phone shows each of its steps" {
+  set_time_limit(120s)
+  tab = open_draft(largest_draft())
+  (width, height) = each((1280, 800), (360, 700))
+  tab.resize(width, height)
+  tab.set_reduced_motion(true)
+  tab.click("Finish")
+  for kind in largest_draft().puzzle().delivered() {
+    expect tab.bounding_box(piece(kind)).width >= 28.0
+    drag_to(tab, kind, 4, 4)
+    expect place_of(tab, kind).starts_with("row 4")
+    tab.click("Send back")
+  }
+
+  take_every_hint(tab)
+  if width == 360 { expect_steps_beside_their_arcs(tab, largest_draft().steps) }
 }
