@@ -84,4 +84,25 @@ pub fn cook(kitchen: Kitchen, steps: [Step]) -> Dinner {
   Dinner { scenes, failure: none }
 }
 
+// Works out the whole dinner, since the kitchen may have changed under the steps that are skipped,
+// and returns it with the first step to act out.
+pub fn cook_from(kitchen: Kitchen, steps: [Step], asked: Size) -> (Dinner, Size) {
+  require asked < steps.size
+
+  // Wherever the cook carries on from, the verdict and the paces are those of the whole recipe.
+  claim result.0 == cook(kitchen, steps)
+
+  // No blocked step is ever skipped, and no step that works is shown before the one asked for.
+  claim every i in 0..result.1 { goes_well(kitchen, steps, i) }
+  claim result.1 == asked or (result.1 < asked and not goes_well(kitchen, steps, result.1))
+
+  // There's a scene to begin with, and it starts where the step before is done.
+  claim result.1 < result.0.scenes.size
+    and result.0.scenes[result.1].approach.first() == starting_place(kitchen, steps, result.1)
+
+  dinner = cook(kitchen, steps)
+  first = min(asked, dinner.failure?.step else asked)
+  (dinner, first)
+}
+
 pub fn Dinner.paces(self) -> Int { @scenes.sum(scene => scene.paces()) }

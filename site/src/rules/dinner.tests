@@ -34,6 +34,18 @@ test "of two blocked steps, the earlier is named" {
   expect failure_of(units, [opening([:oven]), opening([:fridge])]) == (0, [Thing.wall])
 }
 
+test "carrying on starts at the step that's asked for, unless an earlier one is blocked" {
+  kitchen = fitted(plan, [hob, at(:oven, 2, 1)])
+  (works, blocked) = (opening([:oven]), opening([:fridge]))
+  expect cook_from(kitchen, [works, works, works], 2).1 == 2
+  expect cook_from(kitchen, [works, works, blocked], 1).1 == 1
+  expect cook_from(kitchen, [works, blocked, works], 2).1 == 1
+  expect cook_from(kitchen, [blocked, blocked, works], 2).1 == 0
+
+  // It's four paces to the hob, and two to the oven and two back in each step.
+  expect cook_from(kitchen, [works, works, works], 2).0.paces() == 4 + 3 * 4
+}
+
 test "dinner goes as far as the first step that needs a missing unit" {
   expect failure_of([hob], [opening([]), opening([:oven])]) == (1, [Thing.unit(:oven)])
   expect failure_of([], [opening([])]) == (0, [Thing.unit(:hob)])

@@ -19,11 +19,20 @@ pub fn opening_frame(room: Room) -> Frame {
   Frame { cook: middle_of(room.doorway), heading: degrees_inward(room) }
 }
 
-pub fn film_of(kitchen: Kitchen, steps: [Step], dinner: Dinner) -> Film {
-  var reel = Film(opening_frame(kitchen.room))
-  for index, scene in dinner.scenes {
+// The cook is as the step before left them, facing its station with every door shut.
+fn frame_before(kitchen: Kitchen, steps: [Step], index: Size) -> Frame {
+  if index == 0 { return opening_frame(kitchen.room) }
+  station = kitchen.units[steps[index - 1].station]
+  heading = degrees_for(opposite(station.facing))
+  Frame { step: index, cook: middle_of(station.front()), heading }
+}
+
+// It leaves out the steps before `from`, which must all have gone well.
+pub fn film_of(kitchen: Kitchen, steps: [Step], dinner: Dinner, from: Size = 0) -> Film {
+  var reel = Film(frame_before(kitchen, steps, from))
+  for index in from..dinner.scenes.size {
     reel.add(0.1, frame => frame.step = index)
-    add_scene(edit reel, kitchen, steps[index], scene)
+    add_scene(edit reel, kitchen, steps[index], dinner.scenes[index])
   }
 
   if dinner.failure is none { add_bow(edit reel, steps) }

@@ -1,6 +1,6 @@
 import ../menu { Dish }
 import ../picture/layout { cell_at }
-import ../rules/dinner { cook }
+import ../rules/dinner { cook, cook_from }
 import ../rules/grid { Direction }
 import ../rules/helpers { at, fitted, near_misses }
 import ../rules/obstacles { door_of }
@@ -163,6 +163,29 @@ test "the film of each near miss follows the cook's route, and ends on something
     } else if failure.trouble is :out_of_reach(kind, blocked) {
       expect blocked.in_the_way == [Thing.wall] and kitchen.room.is_wall(cell_at(impact))
       expect door_of(kitchen, kind) is some(door) and door.reaching_cells().has(cell_at(impact))
+    }
+  }
+}
+
+test "carrying on in a near miss shows the rest of the whole film, and nothing that comes before" {
+  puzzle = Dish.all[each(0..Dish.all.size)].puzzle()
+  for kitchen in near_misses(puzzle) {
+    whole = film_of(kitchen, puzzle.steps, cook(kitchen, puzzle.steps))
+    for asked in 1..puzzle.steps.size {
+      (dinner, first) = cook_from(kitchen, puzzle.steps, asked)
+      rest = film_of(kitchen, puzzle.steps, dinner, from: first)
+      opening = rest.frame_at(0.0)
+      expect opening.step == min(asked, whole.last().step) and rest.last() == whole.last()
+      expect Kind.all.all(kind => opening.openness(kind) == 0.0)
+
+      skipped = whole.seconds() - rest.seconds()
+      expect whole.frame_at(skipped - 0.01).step == max(opening.step - 1, 0)
+      for moment in 0..8 {
+        time = 0.001 + rest.seconds() * F64(moment) / 8.0
+        (shown, expected) = (rest.frame_at(time), whole.frame_at(skipped + time))
+        expect shown.step == expected.step and (shown.cook - expected.cook).length() < 0.01
+        expect shown.heading.is_near(expected.heading, 0.01)
+      }
     }
   }
 }
