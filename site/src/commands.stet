@@ -6,7 +6,7 @@ import ./hand
 import ./rules/grid { Direction }
 import ./service
 
-pub type Action = move(Direction) | turn | flip | send_back | fix | let_go | undo | redo | cook
+pub type Action = move(Direction) | turn | flip | send_back | fix | let_go | undo | redo | cook | carry_on
 
 pub const all_commands: List<shortcuts.Command<Action>> = [
   shortcuts.Command { id: :move(:north), label: "Move up", keys: "up" },
@@ -21,6 +21,7 @@ pub const all_commands: List<shortcuts.Command<Action>> = [
   shortcuts.Command { id: :undo, label: "Undo", keys: "mod+z" },
   shortcuts.Command { id: :redo, label: "Redo", keys: "mod+shift+z" },
   shortcuts.Command { id: :cook, label: "Cook", keys: "c" },
+  shortcuts.Command { id: :carry_on, label: "Carry on", keys: "o" },
 ]
 
 var listener = shortcuts.Listener()
@@ -44,5 +45,6 @@ pub fn hear(event: KeyEvent) {
     :undo => game.step_back()
     :redo => game.step_forward()
     :cook => service.serve()
+    :carry_on => service.carry_on()
   }
 }

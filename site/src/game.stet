@@ -71,8 +71,12 @@ pub fn open(chosen: Pick) {
 }
 
 fn show_latest() {
+  shown = (copy @pick, copy @work)
   @pick = progress.latest()
   @work = saved_work(@pick)
+
+  // A link may lead to the very dinner that's open.
+  if (@pick, @work) != shown { service.withdraw_offer() }
   @history.clear()
   @turned_on_tray = Map()
   select(none)
@@ -88,6 +92,7 @@ pub fn catch_up() {
   @history.clear()
   @refusal = none
   service.clear_up()
+  service.withdraw_offer()
 }
 
 pub fn select(kind: Kind?) {
@@ -191,7 +196,10 @@ pub fn take_hint() {
   select(hint.kind)
 }
 
-pub fn start_over() { change_to(:play(@puzzle, @puzzle.kitchen_with([]))) }
+pub fn start_over() {
+  change_to(:play(@puzzle, @puzzle.kitchen_with([])))
+  service.withdraw_offer()
+}
 
 // Makes an edit to the draft, or says why it's refused.
 pub fn redesign(edited: fn(Design) -> Design fails Refusal) {

@@ -47,6 +47,9 @@ view Rules() {
   <p>
     "Then the doors shut, so two arcs may overlap if no step needs them both. Point at a step, or tap it, to see just its own."
   </p>
+  <p>
+    "If dinner stops after step 1, change the kitchen and carry on from where it stopped. The paces are still counted from the doorway."
+  </p>
   <p>"Serve dinner in as few paces as the chef to earn a star."</p>
   <p>
     "You can design a dinner of your own from the menu. Finish it, and copy its link for a friend."

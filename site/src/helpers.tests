@@ -55,6 +55,10 @@ pub fn drag_to(tab: BrowserTab, kind: Kind, x: Int, y: Int) {
 // Cooks dinner without watching it, and returns the report.
 pub fn cook_quickly(tab: BrowserTab) -> Text {
   tab.press("c")
+  skip_to_the_end(tab)
+}
+
+pub fn skip_to_the_end(tab: BrowserTab) -> Text {
   tab.click("Skip to the end")
   wait(100ms)
   report_in(tab)

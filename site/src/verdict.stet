@@ -13,6 +13,11 @@ fn cook_or_skip() {
   if service.serve.running { projector.skip() } else { service.serve() }
 }
 
+fn carry_on() {
+  game.select(none)
+  service.carry_on()
+}
+
 pub view Verdict() {
   <div class="verdict">
     <div role="status">
@@ -38,6 +43,11 @@ pub view Verdict() {
           if service.outcome is none { "Cook" } else { "Cook again" }
         }
       </button>
+      if service.offer is some(step) {
+        <button class="carry-on" disabled={service.serve.running} on.click={carry_on()}>
+          "Carry on from step {step + 1}"
+        </button>
+      }
       if game.draft is not none {
         <button class.primary={service.is_served} on.click={drafting.finish()}>
           <Icon name={icons.check}/>"Finish"

@@ -1,0 +1,193 @@
+// Carrying on from the step that went wrong.
+import test_tabs { BrowserTab, becomes_true, css, open_tab }
+import ./helpers {
+  choose, cook_quickly, fit, open_draft, own_dinners_in, piece, report_in, skip_to_the_end,
+  take_every_hint,
+}
+import ./rules/helpers as layouts { at, beans_on_toast }
+import ./rules/unit { Kind }
+
+with test_tabs
+
+const from_2 = "Carry on from step 2"
+const from_3 = "Carry on from step 3"
+const oven_hits_cook = "Stopped at step 3: Let the smoke out, again / The oven door hits the cook."
+
+const feast_is_served =
+  "Dinner is served, in 44 paces! / That's as brisk as the chef's own kitchen, and earns a star."
+
+fn offer_in(tab: BrowserTab) -> Text? { tab.texts(css(".carry-on")).first() }
+
+fn flip(tab: BrowserTab, kind: Kind) { tab.press_in(piece(kind), "f") }
+
+fn is_cook_at(tab: BrowserTab, row: Int, column: Int) -> Bool {
+  tab.attribute(css("#cook"), "transform") == "translate({column * 60 + 30} {row * 60 + 30})"
+}
+
+fn ticks_in(tab: BrowserTab) -> List<Text> {
+  List.filled_by(
+    tab.count(css(".step")),
+    index => tab.attribute(css("#step-{index}"), "data-progress") else "",
+  )
+}
+
+fn open_with_hints(number: Int) -> BrowserTab {
+  tab = open_tab("/")
+  choose(tab, number)
+  take_every_hint(tab)
+  tab
+}
+
+fn stop_the_feast_at_step_3() -> BrowserTab {
+  tab = open_with_hints(10)
+  flip(tab, :oven)
+  expect cook_quickly(tab) == oven_hits_cook and offer_in(tab) == from_3
+  tab
+}
+
+test "The Feast is mended and carried on from step 3, and is served in all of its 44 paces" {
+  set_time_limit(120s)
+  tab = stop_the_feast_at_step_3()
+  flip(tab, :oven)
+  expect report_in(tab) == ""
+  tab.click(from_3)
+  expect is_cook_at(tab, 2, 5) and ticks_in(tab) == ["done", "done", "doing", "to_do"]
+  shut = css(".leaf:is([transform='rotate(0)'], [transform='translate(0 0)'])")
+  expect tab.count(css(".leaf")) == 5 and tab.count(shut) == 5
+
+  // The cook would stand at row 4, column 3 to use the sink.
+  always(
+    () => not is_cook_at(tab, 4, 3),
+    () => {
+      expect becomes_true(20s, () => tab.is_visible(css(".report")))
+    },
+  )
+
+  expect report_in(tab) == feast_is_served and offer_in(tab) is none
+  tab.reload()
+  tab.click("Menu")
+  expect tab.texts(css("[data-medal=starred] :is(strong, small)")) == ["10. The Feast", "44 paces"]
+}
+
+test "the offer follows the step that Baked Alaska stops at next" {
+  tab = open_with_hints(8)
+  for kind in [Kind.freezer, :oven] { flip(tab, kind) }
+  expect cook_quickly(tab)
+    == "Stopped at step 2: Heap ice cream on the sponge / The cupboard door hits the freezer door."
+  flip(tab, :freezer)
+  expect offer_in(tab) == from_2
+  tab.press("o")
+  expect ticks_in(tab) == ["done", "doing", "to_do", "to_do"]
+  report = "Stopped at step 3: Three minutes in the heat / The cook can't get to the open oven. In the way: the oven door."
+  expect skip_to_the_end(tab) == report
+  tab.click(from_3)
+  expect report_in(tab) == "" and skip_to_the_end(tab) == report
+  flip(tab, :oven)
+  tab.click(from_3)
+  expect skip_to_the_end(tab).starts_with("Dinner is served, in 32 paces!")
+}
+
+test "after an undo, carrying on starts at the sink, and Cook still starts in the doorway" {
+  tab = open_with_hints(10)
+  tab.press_in(piece(:drawers), "backspace")
+  expect cook_quickly(tab)
+    == "Stopped at step 2: Stir four pans at once / Still waiting to be fitted: the drawers."
+  tab.click(each("Undo", "Hint"))
+  (label, row, column) = each((from_2, 4, 3), ("Cook", 2, 7))
+  tab.click(label)
+  expect is_cook_at(tab, row, column)
+  expect skip_to_the_end(tab) == feast_is_served and offer_in(tab) is none
+}
+
+test "there's no offer before a dinner or after one that stops at step 1, and the key does nothing" {
+  tab = open_tab("/")
+  choose(tab, 10)
+  tab.press("o")
+  expect offer_in(tab) is none and tab.is_visible("Cook") and report_in(tab) == ""
+  take_every_hint(tab)
+  flip(tab, :fridge)
+  report = cook_quickly(tab)
+  tab.press("o")
+  expect report.starts_with("Stopped at step 1") and report_in(tab) == report
+  expect offer_in(tab) is none
+}
+
+test "the key is listed under the question mark" {
+  tab = open_tab("/")
+  tab.click("How to play")
+  expect tab.texts(css(".help dt")).last() == "Carry on"
+  expect tab.texts(css(".help dd")).last() == "O"
+}
+
+test "if a change has blocked an earlier step, the cook carries on from that one" {
+  tab = stop_the_feast_at_step_3()
+  flip(tab, :oven)
+
+  // Without the hob, there's nowhere that step 2 is done.
+  (kind, label) = each((Kind.drawers, "drawers"), (Kind.hob, "hob"))
+  tab.press_in(piece(kind), "backspace")
+  tab.click(from_3)
+  expect is_cook_at(tab, 4, 3) and ticks_in(tab) == ["done", "doing", "to_do", "to_do"]
+  expect skip_to_the_end(tab)
+    == "Stopped at step 2: Stir four pans at once / Still waiting to be fitted: the {label}."
+
+  flip(tab, :fridge)
+  tab.click(from_2)
+  expect is_cook_at(tab, 2, 7) and skip_to_the_end(tab).starts_with("Stopped at step 1")
+  expect offer_in(tab) is none and tab.texts(css(".tally")) == ["0/10"]
+}
+
+test "the offer waits while a dinner is acted out, and outlasts one that's called off" {
+  tab = stop_the_feast_at_step_3()
+  flip(tab, :oven)
+  tab.click("Cook")
+  tab.press("o")
+  expect tab.is_disabled(from_3) and ticks_in(tab)[0] == "doing"
+  tab.click("Undo")
+  tab.click(from_3)
+  expect skip_to_the_end(tab) == oven_hits_cook
+}
+
+type Ending = start_over | reload | other_dinner | other_tab | missed_save
+
+test "Start over, a reload, another dinner and another tab's change each take the offer away" {
+  tab = stop_the_feast_at_step_3()
+  match Ending.all[each(0..Ending.all.size)] {
+    :start_over => for label in ["Start over", "Undo"] { tab.click(label) }
+    :reload => tab.reload()
+    :other_dinner => for number in [3, 10] { choose(tab, number) }
+    :other_tab => flip(open_tab("/"), :oven)
+    :missed_save => {
+      tab.store(:local, "every-door", `{"latest":"feast"}`, is_heard: false)
+      flip(tab, :oven)
+    }
+  }
+
+  tab.press("o")
+  expect offer_in(tab) is none and tab.is_visible("Cook")
+}
+
+test "a move in another tab's dinner leaves the offer, and so does choosing this one again" {
+  tab = stop_the_feast_at_step_3()
+  other = open_tab("/")
+  choose(other, 3)
+  other.click("Hint")
+  choose(tab, 10)
+  expect offer_in(tab) == from_3 and offer_in(other) is none
+}
+
+test "a slower dinner that's carried on doesn't replace the best count of the player's own dinner" {
+  set_time_limit(120s)
+  tab = open_draft(beans_on_toast())
+  tab.click("Finish")
+  fit(tab, at(:cupboard, 3, 3, facing: :west, hinge: :right))
+  fit(tab, at(:fridge, 2, 1, hinge: :right))
+  expect cook_quickly(tab).starts_with("Dinner is served, in 13 paces!")
+  fit(tab, at(:fridge, 1, 3, facing: :east))
+  expect cook_quickly(tab).starts_with("Stopped at step 2")
+  fit(tab, at(:fridge, 4, 1, facing: :west, hinge: :right))
+  tab.click(from_2)
+  expect skip_to_the_end(tab)
+    == "Dinner is served, in 17 paces! / The chef's kitchen takes 15. Match that for a star."
+  expect own_dinners_in(tab) == ["Beans on Toast: 13 paces, starred"]
+}
