@@ -2,8 +2,9 @@
 import test_tabs { BrowserTab, becomes_true, css, open_tab }
 import ./helpers {
   choose, cook_quickly, fit, open_draft, own_dinners_in, piece, report_in, skip_to_the_end,
-  take_every_hint,
+  take_every_hint, add_step,
 }
+import ./rules/link { code_of }
 import ./rules/helpers as layouts { at, beans_on_toast }
 import ./rules/unit { Kind }
 
@@ -190,4 +191,71 @@ test "a slower dinner that's carried on doesn't replace the best count of the pl
   expect skip_to_the_end(tab)
     == "Dinner is served, in 17 paces! / The chef's kitchen takes 15. Match that for a star."
   expect own_dinners_in(tab) == ["Beans on Toast: 13 paces, starred"]
+}
+
+// Step 2 opens the fridge into the cupboard's door.
+fn stop_the_draft_at_step_2() -> BrowserTab {
+  tab = open_draft(beans_on_toast().with_fitted(at(:fridge, 1, 3, facing: :east)))
+  expect cook_quickly(tab).starts_with("Stopped at step 2") and offer_in(tab) == from_2
+  tab
+}
+
+test "the draft's offer is refused whenever Cook is, and outlasts every edit but those to the steps" {
+  tab = stop_the_draft_at_step_2()
+  tab.type("Title", "Beans")
+  for label in ["oven", "Finish", "Room", "Row 1, column 3, floor", "Row 2, column 3, floor"] {
+    tab.click(label)
+  }
+
+  tab.click(each(from_2, "Cook"))
+  expect report_in(tab)
+    == "Not ready to cook / Walls cut 2 cells of floor off from the doorway: row 1, column 4 and row 2, column 4."
+  for label in ["Undo", "Undo", from_2] { tab.click(label) }
+  expect skip_to_the_end(tab).starts_with("Stopped at step 2")
+}
+
+type Rewrite = reworded | added | removed | undone | other_tab
+
+test "any change to the draft's steps takes the offer away, and Undo doesn't bring it back" {
+  tab = stop_the_draft_at_step_2()
+  tab.click("Recipe")
+  match Rewrite.all[each(0..Rewrite.all.size)] {
+    :reworded => {
+      tab.click("Edit step 1")
+      tab.type("Words", "Find the beans")
+      tab.click("Save")
+    }
+    :added => add_step(tab, "Wash up", ["hob", "cupboard"])
+    :removed => for label in ["Edit step 2", "Remove"] { tab.click(label) }
+    :undone => {
+      add_step(tab, "Wash up", ["hob", "cupboard"])
+      expect cook_quickly(tab).starts_with("Stopped at step 2") and offer_in(tab) == from_2
+      tab.click("Undo")
+    }
+    :other_tab => {
+      other = open_tab("/")
+      for label in ["Recipe", "Edit step 2", "Remove"] { other.click(label) }
+    }
+  }
+
+  expect offer_in(tab) is none
+  for key in ["ctrl+z", "o"] { tab.press(key) }
+  expect offer_in(tab) is none and tab.is_visible("Cook")
+}
+
+test "a link to the open dinner leaves its offer, but a new draft with the same steps has none" {
+  link = "/#dinner={code_of(beans_on_toast())}"
+  tab = stop_the_draft_at_step_2()
+  tab.visit(link)
+  expect offer_in(tab) is none
+  take_every_hint(tab)
+  tab.press_in(piece(:fridge), "backspace")
+  expect cook_quickly(tab).starts_with("Stopped at step 2")
+  tab.visit(link)
+  expect offer_in(tab) == from_2
+
+  for label in ["Menu", "Back to the draft"] { tab.click(label) }
+  expect cook_quickly(tab).starts_with("Stopped at step 2") and offer_in(tab) == from_2
+  for label in ["Menu", "Copy to the draft", "Replace"] { tab.click(label) }
+  expect offer_in(tab) is none
 }

@@ -48,6 +48,13 @@ pub fn carry_on() {
 
 pub fn withdraw_offer() { @offer = none }
 
+// Once the draft's steps have changed, the offer's number may be another step's, or no step's.
+task withdraw_in_a_new_recipe {
+  restart on game.puzzle.steps
+
+  withdraw_offer()
+}
+
 // A dinner says nothing about a kitchen that has changed since, so a change calls this.
 pub fn clear_up() {
   serve.stop()
