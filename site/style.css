@@ -120,6 +120,9 @@ button:not(.primary, .ghost, .plain, [role=tab], :where(.designer li *)):enabled
 .verdict { display: flex; flex-direction: column-reverse }
 .verdict-buttons { display: flex; gap: 0.5rem }
 .verdict-buttons button { flex: 1; min-height: 3rem; font-size: 1.1rem; font-weight: 600 }
+/* Beside the offer a label may take two lines, so that the buttons stay in one row that's no taller. */
+.verdict-buttons:has(.carry-on) button { padding: 0 0.3rem; font-size: 0.95rem; line-height: 1.15; white-space: normal }
+.verdict-buttons:has(.carry-on + button) svg { display: none }
 .report {
   margin: 0.6rem 0;
   padding: 0.65rem 1rem;
@@ -224,6 +227,8 @@ dialog.help { width: 50rem; max-width: calc(100vw - 1.5rem) }
   .designer [role=tablist] { padding-inline: 0.7rem }
   .designer :is([role=tab], header input) { height: 2.2rem; min-height: 0; padding-block: 0 }
   .designer .scroller { min-height: 8rem }
+  /* The draft's steps are narrower, since each has a handle and a pencil beside it. */
+  .scroller:has(.step-row) .step-gauge { margin-inline: 3.4rem }
 
   .verdict { position: sticky; bottom: 0; flex-direction: column; margin: 0 -0.75rem; padding: 0.2rem 0.75rem 0.4rem; background: var(--paper) }
   .verdict-buttons button { min-height: 2.75rem }

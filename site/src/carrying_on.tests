@@ -1,9 +1,10 @@
 // Carrying on from the step that went wrong.
-import test_tabs { BrowserTab, becomes_true, css, open_tab }
+import test_tabs { BoundingBox, BrowserTab, becomes_true, css, open_tab, wait }
 import ./helpers {
   choose, cook_quickly, fit, open_draft, own_dinners_in, piece, report_in, skip_to_the_end,
-  take_every_hint, add_step,
+  take_every_hint, add_step, expect_steps_beside_their_arcs, is_within, move_step_down, start_draft,
 }
+import ./menu { Dish }
 import ./rules/link { code_of }
 import ./rules/helpers as layouts { at, beans_on_toast }
 import ./rules/unit { Kind }
@@ -51,6 +52,7 @@ test "The Feast is mended and carried on from step 3, and is served in all of it
   tab = stop_the_feast_at_step_3()
   flip(tab, :oven)
   expect report_in(tab) == ""
+  tab.set_frame_rate(10)
   tab.click(from_3)
   expect is_cook_at(tab, 2, 5) and ticks_in(tab) == ["done", "done", "doing", "to_do"]
   shut = css(".leaf:is([transform='rotate(0)'], [transform='translate(0 0)'])")
@@ -258,4 +260,53 @@ test "a link to the open dinner leaves its offer, but a new draft with the same 
   expect cook_quickly(tab).starts_with("Stopped at step 2") and offer_in(tab) == from_2
   for label in ["Menu", "Copy to the draft", "Replace"] { tab.click(label) }
   expect offer_in(tab) is none
+}
+
+// They're side by side on a 360 by 700 phone, in a row that's as tall as Cook is by itself.
+fn expect_in_one_row(tab: BrowserTab, labels: [Str]) {
+  var left = 0.0
+  for label in labels {
+    button = tab.bounding_box(label)
+    expect is_within(button, BoundingBox { x: left, y: 649.0, width: 360.0 - left, height: 51.0 })
+    expect button.height == 44.0 and not tab.overflows_horizontally(label)
+    left = button.x + button.width
+  }
+}
+
+test "on a phone, a draft of Sunday Roast is carried on beside Cook and Finish, and scores nothing" {
+  set_time_limit(120s)
+  tab = open_with_hints(7)
+  tab.resize(360, 700)
+  start_draft(tab, "from Sunday Roast")
+  flip(tab, :back_door)
+  expect cook_quickly(tab).starts_with("Stopped at step 3")
+  expect_in_one_row(tab, ["Cook again", from_3, "Finish"])
+  tab.click("Recipe")
+  expect_steps_beside_their_arcs(tab, Dish.roast.puzzle().steps)
+
+  flip(tab, :back_door)
+  expect_in_one_row(tab, ["Cook", from_3, "Finish"])
+  tab.click(from_3)
+  expect_in_one_row(tab, ["Skip to the end", from_3, "Finish"])
+  expect skip_to_the_end(tab).starts_with("Dinner is served, in 27 paces!")
+  tab.click("Menu")
+  expect tab.texts(css(".choice small")).all(score => score == "Not served yet")
+  tab.click("Close")
+
+  flip(tab, :back_door)
+  expect cook_quickly(tab).starts_with("Stopped at step 3") and offer_in(tab) == from_3
+  move_step_down(tab, 1, 2)
+  expect tab.texts(css(".step strong")).last() == "Scrub the carrots" and offer_in(tab) is none
+}
+
+// The button is disabled while the dinner that it began is acted out, and so can't keep the focus.
+test "the keys still work after the offer has been pressed" {
+  tab = stop_the_feast_at_step_3()
+  tab.resize(360, 700)
+  expect_in_one_row(tab, ["Cook again", from_3])
+  tab.press_in(from_3, "enter")
+  wait(100ms)
+  tab.press("ctrl+z")
+  tab.press("o")
+  expect skip_to_the_end(tab) == feast_is_served
 }

@@ -1,7 +1,7 @@
 import test_tabs
 import ./helpers {
   cook_quickly, expect_steps_beside_their_arcs, open_kitchen, piece, drag_to, open_draft, place_of,
-  take_every_hint,
+  skip_to_the_end, take_every_hint,
 }
 import ./rules/design { Design }
 import ./rules/helpers as layouts { at }
@@ -42,6 +42,25 @@ fn largest_draft() -> Design {
   }
 
   draft.with_steps(List.filled(6, step))
+}
+
+test "on a phone, any step of the largest draft is read beside the offer, and under its report" {
+  set_time_limit(120s)
+  largest = largest_draft()
+  last = Step { ..largest.steps[5], open: largest.doors() }
+  draft = largest.with_steps(largest.steps[..5] + [last]).with_fitted(at(:dishwasher, 6, 7))
+  tab = open_draft(draft)
+  tab.resize(360, 700)
+  tab.click("Recipe")
+  expect cook_quickly(tab).starts_with("Stopped at step 6")
+  expect_steps_beside_their_arcs(tab, draft.steps)
+  for _ in 0..2 { tab.press_in(piece(:dishwasher), "r") }
+  expect_steps_beside_their_arcs(tab, draft.steps)
+  tab.click("Carry on from step 6")
+
+  // The larder's arc reaches the fridge, and no earlier step opens it.
+  expect skip_to_the_end(tab)
+    == "Stopped at step 6: {last.words} / The fridge door hits the larder door. The larder door hits the fridge."
 }
 
 test "the largest dinner's whole delivery can be picked up, and a phone shows each of its steps" {
