@@ -62,6 +62,11 @@ pub fn Saved.record_layout(edit self, pick: Pick, units: [Unit]) {
 }
 
 pub fn Saved.record_dinner(edit self, pick: Pick, paces: Int) {
+  // A best count never gets worse, and is either the old one or the new.
+  claim if old @played(pick).best_paces is some(before) {
+    @played(pick).best_paces == min(before, paces)
+  }
+
   best = min(paces, @played(pick).best_paces else paces)
   match pick {
     :dish(dish) => @best_paces[dish] = best
