@@ -6,7 +6,17 @@ import ./hand
 import ./rules/grid { Direction }
 import ./service
 
-pub type Action = move(Direction) | turn | flip | send_back | fix | let_go | undo | redo | cook | carry_on
+pub type Action =
+  | move(Direction)
+  | turn
+  | flip
+  | send_back
+  | fix
+  | let_go
+  | undo
+  | redo
+  | cook
+  | carry_on
 
 pub const all_commands: List<shortcuts.Command<Action>> = [
   shortcuts.Command { id: :move(:north), label: "Move up", keys: "up" },
