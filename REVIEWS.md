@@ -35,7 +35,7 @@ I found no wrong verdict and no lost save. The bugs are all in the page.
 
 6. **Three slight ones.**
    - Undo stops after 1,000 edits, though README.md says that it covers every edit since the draft was opened. Add an oven to a draft, flip the fridge 1,002 times and undo as far as it goes: the oven is still there.
-   - The offer outlasts replacing the draft with one that's just the same, though README.md says that it goes. In Beans on Toast, fit only the cupboard, by its hint. Press "Copy to the draft", cook, and copy it again: "Carry on from step 2" stays.
+   - The offer outlasts replacing the draft with one that's just the same, though README.md says that it goes. In Beans on Toast, take every hint and send the fridge back. Press "Copy to the draft", cook, and copy it again: "Carry on from step 2" stays.
    - A dinner of one pace is served "in 1 paces!". Try a 3 by 3 draft with its doorway below column 2, the drawers at (2, 1) and the hob at (2, 2), both facing south, and one step that uses them.
 
 ### For the owner to decide
