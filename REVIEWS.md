@@ -42,3 +42,41 @@ I found no wrong verdict and no lost save. The bugs are all in the page.
 
 - **Should a designed dinner earn a star with units left in the delivery?** Add a worktop that no step uses to Beans on Toast, fit it at row 3, column 1, and finish. A player who never fits it is served in 15 paces with a star, and the worktop is drawn on top of a plate. So a unit that a designer adds to crowd the room does nothing unless it's fixed, though the help says "Fit the whole delivery". In the draft the same kitchen is told "Finish now", and Finish then refuses it. None of the ten has such a unit.
 - **Should the kitchen stay on the screen when a phone is on its side?** At 740 by 360 the page scrolls, and The Feast's room and its steps aren't in view together. README.md says "on a phone", and the tickets name only 360 by 700.
+
+## 2027-01-09, a second look at the same code
+
+I looked where the review above didn't, with the release build in Chromium. Its bugs are still open, and aren't repeated here.
+
+- **Blame.** I cooked 5,786 random drafts in the page, and 5,076 of them stopped at a blocked walk. The things that were named, up to eight at once, the ties and the outlined units all agreed with a separate model of README.md's rules.
+- **What can be read.** I measured the contrast of the text in each card and dialog, in light mode and in dark, and tried forced colours and screens from 320 by 568 to 1366 by 625.
+- **Keys.** I designed and finished a dinner by keys alone. I also tried keys behind a dialog and in the middle of a drag or a dinner, Undo while a step is being dragged, and Japanese typed through an emulated input method.
+- **Saves.** I tried storage that's forbidden, or fills up and is then freed, going Back to a page that missed a save, a link that arrives while a dialog is open, and 50 dinners of 7 by 7 with all twelve units.
+
+I found no wrong verdict, no wrong blame, no panic and no lost save.
+
+### Bugs, worst first
+
+1. **In light mode, the buttons that delete a dinner and replace the draft are blank.**
+   - Input: in light mode, press Menu, "Design a dinner" and "Start blank", and then all three again. Or press "Delete this dinner" under one of "Your dinners".
+   - Right: the question offers "Cancel" and "Replace", or "Cancel" and "Delete", as it does in dark mode. Neither can be undone, so the player has to be able to read which button does it.
+   - Seen: "Cancel", and beside it a button that looks empty. Its word is white on cream, at a contrast of 1.03 to 1, on a desktop and on a phone. It still works when it's pressed.
+
+2. **The notice that saving failed covers Cook, and its Dismiss button can't be read.**
+   - Input: at 360 by 700, open Pancakes, fill the site's storage, and take a hint. A browser that forbids storage shows the same notice.
+   - Right: the player is told, and can see how to put the notice away and go on.
+   - Seen: "Your changes couldn't be saved on this device." stays over Cook until its button is pressed. That button is blank in light mode, and black on dark grey in dark mode. At 1280 by 800 the notice covers Hint, Undo and Redo instead.
+
+3. **In the draft, a step's arcs can stick, and then hide those of the blocked step.**
+   - Input: take every hint in Sunday Roast, start a draft from it and flip the back door. Click Recipe, rest the mouse on step 1, and press the left arrow key to go to Units. Click Cook.
+   - Right: it stops at step 3, and the oven's and the back door's arcs are lit. README.md says that after a failed dinner the floor shows the blocked step's arcs.
+   - Seen: it stops at step 3, but step 1's fridge and sink are lit, and the oven's and the back door's arcs are dimmed. That outlasts moves and cooking again, until the mouse next passes over a step.
+
+4. **Two slight ones.**
+   - Of two steps that are just alike, the keys lose hold of the one that was moved. Give a draft three steps, with the first and the last the same. On step 1's handle press Space, Down, Down and Space. The order is right, but the focus is on step 2's handle and not step 3's.
+   - "The drawers is fixed in place." Take every hint in Sunday Roast, start a draft from it, fix the drawers, finish, and pick them. Elsewhere they're "them" and "themselves".
+
+Bug 5 of the review above is worse on a shorter phone. With its draft and report, the whole picture is 35 px high at 360 by 640, and 11 px at 375 by 553.
+
+### For the owner to decide
+
+- **Should tapping a tile fit a wide unit whichever way there's room?** In a new Birthday Cake, pick the larder and tap row 4, column 3. Just right of the tile's middle, it's fitted on columns 3 and 4. Just left of it, the page says "There's no room for the larder there." That's what a drag to the same spot would do, but the advice says to "choose a tile for it".
