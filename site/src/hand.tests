@@ -1,5 +1,8 @@
-import test_tabs { css, open_tab }
-import ./helpers { board, choose, click_cell, drag_to, pick_up, piece, place_of, point_at_cell }
+import test_tabs { BoundingBox, BrowserTab, css, open_tab, wait }
+import ./helpers {
+  board, choose, click_cell, drag_to, open_phone, pick_up, piece, place_of, point_at_cell,
+  report_in, save_of, start_draft, take_every_hint, tile_at,
+}
 
 with test_tabs
 
@@ -75,4 +78,56 @@ test "a wide unit lands on the two cells that are nearest" {
     expect place_of(tab, :larder).starts_with("row 2, column 3")
     tab.click("Send back")
   }
+}
+
+fn middle(box: BoundingBox) -> Point {
+  Point { x: box.x + box.width / 2.0, y: box.y + box.height / 2.0 }
+}
+
+// These two take a point on the screen, wherever the kitchen has got to.
+fn touch(tab: BrowserTab, point: Point) {
+  tab.finger_down(css("html"), point.x, point.y - tab.bounding_box(css("html")).y)
+}
+
+fn slide(tab: BrowserTab, point: Point) {
+  tab.finger_move(css("html"), point.x, point.y - tab.bounding_box(css("html")).y)
+}
+
+fn feast_on_a_phone() -> BrowserTab {
+  tab = open_phone(save_of(:feast, []))
+  tab.set_reduced_motion(true)
+  take_every_hint(tab)
+  tab
+}
+
+fn cook_at_once(tab: BrowserTab) -> Text {
+  tab.press("c")
+  wait(100ms)
+  report_in(tab)
+}
+
+test "on a phone, drawers that are slid to the right under a report stay in their row" {
+  tab = feast_on_a_phone()
+  is_spoilt = each(true, false)
+  if is_spoilt { tab.press_in(piece(:larder), "f") }
+  heading = if is_spoilt { "Stopped at step" } else { "Dinner is served, in 44 paces!" }
+  expect cook_at_once(tab).starts_with(heading)
+  cell = tile_at(tab, 2, 4)
+  touch(tab, middle(cell))
+  slide(tab, middle(cell) + Point { x: cell.width })
+  tab.finger_up()
+  expect place_of(tab, :drawers) == "row 4, column 3, facing east"
+}
+
+test "on a phone, a tap that wobbles under a report leaves the drawers where they are" {
+  tab = feast_on_a_phone()
+  start_draft(tab, "from The Feast")
+  tab.press_in(piece(:oven), "f")
+  tab.click("Recipe")
+  expect cook_at_once(tab).starts_with("Stopped at step")
+  start = middle(tile_at(tab, 2, 4))
+  touch(tab, start)
+  slide(tab, start + Point { x: 6.0 })
+  tab.finger_up()
+  expect place_of(tab, :drawers) == "row 4, column 2, facing east"
 }

@@ -17,6 +17,16 @@ pub fn open_with(saved: Str) -> BrowserTab {
   tab
 }
 
+// The same, on a touch screen.
+pub fn open_phone(saved: Str, width: Int = 360, height: Int = 700) -> BrowserTab {
+  tab = open_blank_tab()
+  tab.add_touch_screen()
+  tab.resize(width, height)
+  tab.store(:local, "every-door", saved)
+  tab.visit("/")
+  tab
+}
+
 pub fn save_of(dish: Dish, units: List<Unit>) -> Text {
   name = json.encode(dish)
   "\{\"latest\":{name},\"layouts\":[[{name},{json.encode(units)}]]}"
@@ -33,6 +43,11 @@ pub fn place_of(tab: BrowserTab, kind: Kind) -> Text {
 
 pub fn point_at_cell(tab: BrowserTab, x: Int, y: Int) {
   tab.point_at(css(board), F64(x) * 60.0 + 30.0, F64(y) * 60.0 + 30.0)
+}
+
+// Where a cell of the floor is on the screen.
+pub fn tile_at(tab: BrowserTab, x: Int, y: Int) -> BoundingBox {
+  tab.bounding_box(css(".tile[x='{x * 60}'][y='{y * 60}']"))
 }
 
 pub fn click_cell(tab: BrowserTab, x: Int, y: Int) {
@@ -111,9 +126,9 @@ pub fn start_draft(tab: BrowserTab, from: Str) {
   for label in ["Menu", "Design a dinner", "Start {from}"[..]] { tab.click(label) }
 }
 
-pub fn open_draft(draft: Design) -> BrowserTab {
-  open_with(json.encode(Saved { latest_design: :draft, draft }))
-}
+pub fn save_of_draft(draft: Design) -> Text { json.encode(Saved { latest_design: :draft, draft }) }
+
+pub fn open_draft(draft: Design) -> BrowserTab { open_with(save_of_draft(draft)) }
 
 pub fn saved_in(tab: BrowserTab) -> Saved {
   json.decode<Saved>(tab.stored(:local, "every-door") else "\{}")
