@@ -1,4 +1,4 @@
-import test_tabs { BoundingBox, BrowserTab, css, open_tab, wait }
+import test_tabs { BoundingBox, BrowserTab, becomes_true, css, open_tab, wait }
 import ./helpers {
   board, choose, click_cell, drag_to, open_phone, pick_up, piece, place_of, point_at_cell,
   report_in, save_of, start_draft, take_every_hint, tile_at,
@@ -93,8 +93,8 @@ fn slide(tab: BrowserTab, point: Point) {
   tab.finger_move(css("html"), point.x, point.y - tab.bounding_box(css("html")).y)
 }
 
-fn feast_on_a_phone() -> BrowserTab {
-  tab = open_phone(save_of(:feast, []))
+fn feast_on_a_phone(width: Int = 360, height: Int = 700) -> BrowserTab {
+  tab = open_phone(save_of(:feast, []), width: width, height: height)
   tab.set_reduced_motion(true)
   take_every_hint(tab)
   tab
@@ -130,4 +130,55 @@ test "on a phone, a tap that wobbles under a report leaves the drawers where the
   slide(tab, start + Point { x: 6.0 })
   tab.finger_up()
   expect place_of(tab, :drawers) == "row 4, column 2, facing east"
+}
+
+// What may be on the page when a unit is pressed, and then comes or goes while it's held.
+type Setting = plain | served | blocked | objection | refusal | dinner_about_to_end
+
+fn set_up(tab: BrowserTab, setting: Setting) {
+  if setting is :objection | :refusal { start_draft(tab, "from The Feast") }
+  match setting {
+    :plain => {}
+    :served => expect cook_at_once(tab).starts_with("Dinner is served")
+    :blocked => {
+      tab.press_in(piece(:larder), "f")
+      expect cook_at_once(tab).starts_with("Stopped")
+    }
+    :objection => {
+      for label in ["freezer", "dishwasher", "Finish"] { tab.click(label) }
+      expect report_in(tab).starts_with("Not ready to finish")
+    }
+    :refusal => {
+      drag_to(tab, :back_door, 3, 3)
+      expect tab.has_text(css(".refused"), "The back door goes in the outer wall")
+    }
+    :dinner_about_to_end => {
+      tab.set_reduced_motion(false)
+      tab.set_frame_rate(4)
+      tab.press("c")
+    }
+  }
+}
+
+test "on any screen, whatever is showing, the kitchen keeps still while a unit is held" {
+  set_time_limit(240s)
+  (width, height) = each((360, 700), (375, 553), (740, 360), (850, 640))
+  setting = Setting.all[each(0..Setting.all.size)]
+  tab = feast_on_a_phone(width: width, height: height)
+  set_up(tab, setting)
+
+  // A page that's scrolled to its foot is pulled down if it gets shorter.
+  tab.scroll_by(css(".verdict-buttons"), 0.0, if height == 553 { 999.0 } else { -999.0 })
+  seen = tab.bounding_boxes(css(".tile"))
+  aim = middle(tile_at(tab, 4, 5))
+  touch(tab, middle(tile_at(tab, 2, 4)))
+  if setting == :dinner_about_to_end {
+    expect becomes_true(60s, () => tab.is_visible(css(".report")))
+  }
+
+  expect tab.bounding_boxes(css(".tile")) == seen
+  slide(tab, aim)
+  expect tab.bounding_boxes(css(".tile")) == seen
+  tab.finger_up()
+  expect place_of(tab, :drawers) == "row 5, column 4, facing east"
 }
