@@ -38,6 +38,8 @@ main { display: grid; grid-template-columns: minmax(0, 1fr) min(27.5rem, 40%); g
 aside { display: flex; flex-direction: column; gap: 0.75rem; min-height: 0; padding-top: clamp(0px, 20dvh - 7rem, 4rem) }
 button:not(.primary, .ghost, .plain, [role=tab], :where(.designer li *)) { border: 1px solid var(--rule); background: var(--sheet) }
 button:not(.primary, .ghost, .plain, [role=tab], :where(.designer li *)):enabled:hover { border-color: var(--muted-foreground) }
+/* It reaches the foot of the window, so that a page that gets shorter isn't scrolled back. */
+.scroll-prop { position: absolute; width: 1px; height: 100dvh; visibility: hidden }
 
 /* The toolbar */
 .toolbar { display: flex; flex-wrap: wrap; justify-content: center; gap: 0.4rem 1.5rem }
@@ -201,6 +203,7 @@ dialog.help { width: 50rem; max-width: calc(100vw - 1.5rem) }
   main { display: flex; flex-direction: column; gap: 0.2rem }
   aside, .workshop { display: contents }
   #board { flex: 0 1 auto; height: auto; min-height: 0; max-height: max(62dvh, 16rem) }
+  #board.held { flex: none; max-height: none }
 
   .toolbar, .toolbar [role=group] { column-gap: 0.15rem; row-gap: 0.2rem }
   .advice { font-size: 0.8rem }

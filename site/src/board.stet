@@ -37,6 +37,9 @@ pub view Board() {
     viewBox="{hand.tray.corner.x} 0 {@size.x} {@size.y}"
     role="group"
     aria-label="The kitchen"
+    class.held={hand.framing is not none}
+    style.width={if hand.framing is some(framing) { "{framing.width}px" }}
+    style.height={if hand.framing is some(framing) { "{framing.height}px" }}
     class.dragging={hand.dragged is not none}
     on.pointerdown={hand.press(event)}
     on.pointermove={hand.follow(event)}
@@ -60,6 +63,7 @@ pub view Board() {
     if hand.dragged is some(held) { <Carried held={held}/> }
     if game.draft is some(draft) and drafting.part == :room { <CellButtons room={draft.room}/> }
   </svg>
+  if hand.framing is some(framing) { <div class="scroll-prop" style.top="{framing.scrolled}px"></div> }
 }
 
 // The floor that a unit needs, for its door or for the cook.

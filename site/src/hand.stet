@@ -1,4 +1,5 @@
 // Picking, tapping and dragging units with a mouse or a finger.
+import browser
 import ./drafting
 import ./game
 import ./picture/layout { Point, cell_at, centre_of, plan_tray, point_of, snapped_to }
@@ -9,6 +10,9 @@ import ./service
 // A press that moves less than this many centimetres is a tap.
 const tap_distance = 7.0
 
+// The kitchen's size on the screen, and how far the page is scrolled, in pixels.
+pub data Framing { width: F64, height: F64, scrolled: F64 }
+
 // `unit` is as it stood when it was pressed, and `offset` leads from the pointer to its centre.
 pub data Grab {
   unit: Unit,
@@ -16,6 +20,7 @@ pub data Grab {
   start: Point,
   at: Point,
   offset: Point,
+  framing: Framing,
   was_selected: Bool,
   is_drag: Bool = false,
 }
@@ -23,6 +28,10 @@ pub data Grab {
 var grab: Grab? = none
 
 pub live tray = plan_tray(game.kitchen.room, game.kinds.filter(kind => not game.is_stuck(kind)))
+
+// A report or a line of advice may come or go while a unit is held. The player is aiming at the
+// kitchen that they pressed, so it's kept as it was until they let go.
+pub live framing: Framing? = @grab?.framing
 
 pub live dragged: Grab? = if @grab is some(held) and held.is_drag { held } else { none }
 
@@ -56,6 +65,7 @@ pub fn press(event: PointerEvent) {
     start: point,
     at: point,
     offset: centre - point,
+    framing: Framing { width: event.width, height: event.height, scrolled: window.scroll_y },
     was_selected,
   }
 
