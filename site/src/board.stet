@@ -63,7 +63,9 @@ pub view Board() {
     if hand.dragged is some(held) { <Carried held={held}/> }
     if game.draft is some(draft) and drafting.part == :room { <CellButtons room={draft.room}/> }
   </svg>
-  if hand.framing is some(framing) { <div class="scroll-prop" style.top="{framing.scrolled}px"></div> }
+  if hand.framing is some(framing) {
+    <div class="scroll-prop" style.top="{framing.scrolled}px"></div>
+  }
 }
 
 // The floor that a unit needs, for its door or for the cook.

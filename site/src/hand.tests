@@ -4,6 +4,8 @@ import ./helpers {
   report_in, save_of, start_draft, take_every_hint, tile_at,
 }
 
+import ./puzzles
+
 with test_tabs
 
 const by_the_worktop = "row 1, column 4, facing south, hinge on the left"
@@ -181,4 +183,24 @@ test "on any screen, whatever is showing, the kitchen keeps still while a unit i
   expect tab.bounding_boxes(css(".tile")) == seen
   tab.finger_up()
   expect place_of(tab, :drawers) == "row 5, column 4, facing east"
+}
+
+// The browser gives the focus to whatever is under a finger once it has lifted, by which time the
+// report has gone and the kitchen has grown.
+test "a tap that takes a report away leaves its own unit picked" {
+  set_time_limit(120s)
+  unit = puzzles.feast.answer[each(3..8)]
+  tab = feast_on_a_phone()
+  start_draft(tab, "from The Feast")
+  tab.press_in(piece(:oven), "f")
+  tab.click("Recipe")
+  expect cook_at_once(tab).starts_with("Stopped at step")
+  start = middle(tile_at(tab, unit.corner.x, unit.corner.y))
+  for wobble in each<List<F64>>([6.0], [0.0, 0.0]) {
+    touch(tab, start)
+    slide(tab, start + Point { x: wobble })
+    tab.finger_up()
+  }
+
+  expect report_in(tab) == "" and tab.count(css("#unit-{unit.kind.name} .selection")) == 1
 }
