@@ -94,6 +94,12 @@ view Piece(kind: Kind) {
     if game.kitchen.units.has(kind) { hand.tap_again() } else { game.fit_anywhere(kind) }
   }
 
+  // A tap's mousedown comes after the finger has lifted, when the kitchen may have changed size. It
+  // mustn't give the focus to a unit that has only just come under that spot.
+  fn keep_selection(event: PointerEvent) {
+    if game.selected is some(picked) and picked != kind { event.prevent_default() }
+  }
+
   <g
     id="unit-{kind.name}"
     class="piece"
@@ -104,6 +110,7 @@ view Piece(kind: Kind) {
     role="button"
     tabindex="0"
     aria-label="{capitalized(kind.label)}, {@place}"
+    on.mousedown={keep_selection(event)}
     on.focus={game.select(kind)}
     on.keydown.enter.prevent={activate()}
     on.keydown.space.prevent={activate()}
