@@ -20,7 +20,7 @@ BORDER = 5
 def photograph(is_dark):
     call = f"photograph_buttons({str(is_dark).lower()})"
     run = subprocess.run(
-        ["stet", "eval", "site/src/buttons.tests", "--for", "5m", call],
+        ["stet", "eval", "site/src/buttons.tests", "-v", "--for", "5m", call],
         cwd=PROJECT, capture_output=True, text=True,
     )
     photos = re.search(r"=> `(\[.*\])`", run.stdout)

@@ -26,6 +26,9 @@ def read_png(data):
     rows, above = [], bytes(width * step)
     for start in range(0, height * stride, stride):
         method, row = filtered[start], bytearray(filtered[start + 1:start + stride])
+        if method == 2 and rows and not any(row):  # Most rows are just like the one above.
+            rows.append(rows[-1])
+            continue
         for i in range(len(row)):
             left, corner = (row[i - step], above[i - step]) if i >= step else (0, 0)
             row[i] = (row[i] + predicted(method, left, above[i], corner)) % 256
@@ -36,5 +39,7 @@ def read_png(data):
 
 def predicted(method, left, up, corner):
     if method == 4:
+        if left == corner:
+            return up
         return min(left, up, corner, key=lambda byte: abs(left + up - corner - byte))
     return (0, left, up, (left + up) // 2)[method]
