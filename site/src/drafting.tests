@@ -163,3 +163,41 @@ test "a move doesn't bring back a dinner that another tab has deleted" {
   tab.press_in(piece(:fridge), "enter")
   expect dinner_in(tab) == "Cheese Soufflé" and saved_in(tab).own.is_empty()
 }
+
+const not_counted =
+  "It doesn't count until the whole delivery is fitted. Still waiting to be fitted:"
+
+test "a dinner that's served with a spare worktop waiting has no count, until that's fitted" {
+  worktop = at(:worktop, 1, 3, facing: :east)
+  tab = open_draft(beans_on_toast().with_delivered(:worktop).with_fitted(worktop))
+  tab.click("Finish")
+  take_every_hint(tab)
+  tab.press_in(piece(:worktop), "backspace")
+  tab.press_in(piece(:fridge), "left")
+  expect cook_quickly(tab) == "Dinner is served, in 13 paces! / {not_counted} the worktop."
+  expect tab.count(css(".starred, .servings")) == 0
+    and tab.texts(css(".tray-label")) == ["Delivery"]
+  expect place_of(tab, :worktop) == "in the delivery"
+  for _ in 0..2 {
+    expect own_dinners_in(tab) == ["Beans on Toast: Not served yet"]
+    tab.reload()
+  }
+
+  fit(tab, worktop)
+  expect cook_quickly(tab)
+    == "Dinner is served, in 13 paces! / That beats the chef's 15, and earns a star."
+  expect tab.count(css(".starred, .servings")) == 2
+  expect own_dinners_in(tab) == ["Beans on Toast: 13 paces, starred"]
+}
+
+test "a draft that's served with units waiting names them all, and doesn't say to finish" {
+  tab = open_draft(beans_on_toast())
+  for label in ["worktop", "oven"] { tab.click(label) }
+  expect cook_quickly(tab)
+    == "Dinner is served, in 15 paces! / {not_counted} the oven and the worktop."
+  expect tab.count(css(".servings")) == 0 and tab.texts(css(".verdict .primary")) == ["Cook again"]
+  for label in ["worktop", "oven"] { tab.click(label) }
+  expect cook_quickly(tab)
+    == "Dinner is served, in 15 paces! / Finish now, and this becomes the chef's kitchen."
+  expect tab.count(css(".servings")) == 1 and tab.texts(css(".verdict .primary")) == ["Finish"]
+}
