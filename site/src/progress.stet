@@ -3,6 +3,7 @@ import storage
 import ./game
 import ./menu { Pick }
 import ./rules/design { Design }
+import ./rules/kitchen { Kitchen }
 import ./rules/unit { Unit }
 import ./save { Saved, read_save }
 
@@ -34,8 +35,8 @@ pub fn record_layout(pick: Pick, units: [Unit]) {
   @store.change(saved => saved.record_layout(pick, units))
 }
 
-pub fn record_dinner(pick: Pick, paces: Int) {
-  @store.change(saved => saved.record_dinner(pick, paces))
+pub fn record_dinner(pick: Pick, kitchen: Kitchen, paces: Int) {
+  @store.change(saved => saved.record_dinner(pick, kitchen, paces))
 }
 
 pub fn record_draft(design: Design) { @store.change(saved => saved.draft = design) }

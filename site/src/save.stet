@@ -4,6 +4,7 @@ import json { Json }
 import ./menu { Dish, Pick }
 import ./rules/design { Design }
 import ./rules/finishing { is_finished }
+import ./rules/kitchen { Kitchen }
 import ./rules/unit { Unit }
 
 pub data Played { layout: List<Unit> = [], best_paces: Int? = none }
@@ -61,10 +62,18 @@ pub fn Saved.record_layout(edit self, pick: Pick, units: [Unit]) {
   }
 }
 
-pub fn Saved.record_dinner(edit self, pick: Pick, paces: Int) {
-  // A best count never gets worse, and is either the old one or the new.
-  claim if old @played(pick).best_paces is some(before) {
-    @played(pick).best_paces == min(before, paces)
+spec fn is_wholly_fitted(pick: Pick, kitchen: Kitchen) -> Bool {
+  pick.puzzle() is some(puzzle) and every unit in puzzle.answer { kitchen.units.has(unit.kind) }
+}
+
+// `kitchen` is the one that served the dinner.
+pub fn Saved.record_dinner(edit self, pick: Pick, kitchen: Kitchen, paces: Int) {
+  // Nobody scores by leaving out a unit that the chef had to fit.
+  claim if not is_wholly_fitted(pick, kitchen) { self == old self }
+
+  // Any other dinner counts. A best count never gets worse, and is either the old one or the new.
+  claim if is_wholly_fitted(pick, kitchen) and old @has(pick) {
+    @played(pick).best_paces == min(paces, old @played(pick).best_paces else paces)
   }
 
   best = min(paces, @played(pick).best_paces else paces)

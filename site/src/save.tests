@@ -2,6 +2,11 @@ import ./rules/helpers { at, beans_on_toast }
 
 fn titled(title: Str) -> Design { Design { ..beans_on_toast(), title } }
 
+fn chefs_kitchen(pick: Pick) -> Kitchen {
+  puzzle = pick.puzzle() else panic("the draft has no chef")
+  puzzle.kitchen_with(puzzle.answer)
+}
+
 // Supper is in the middle, so that there's something to lose on either side.
 fn full_save() -> Saved {
   var saved = Saved { draft: Design { ..Design.blank(), title: "Draft" }.with_delivered(:cat) }
@@ -10,7 +15,7 @@ fn full_save() -> Saved {
   ] {
     if pick is :own(dinner) { saved.add(dinner) }
     saved.record_layout(pick, [at(:fridge, index + 1, 2)])
-    saved.record_dinner(pick, 20 + index)
+    saved.record_dinner(pick, chefs_kitchen(pick), 20 + index)
     saved.record_visit(pick)
   }
 
@@ -88,6 +93,6 @@ test "a dinner that's added again keeps its progress, and one that's deleted sta
   before = copy saved
   saved.record_visit(:own(titled("Tea")))
   saved.record_layout(:own(titled("Tea")), [])
-  saved.record_dinner(:own(titled("Tea")), 9)
+  saved.record_dinner(:own(titled("Tea")), titled("Tea").kitchen(), 9)
   expect saved == before and saved.own.keys() == [titled("Supper"), titled("Snack")]
 }

@@ -34,7 +34,9 @@ pub action serve(from: Size = 0) {
   (pick, kitchen) = (copy game.pick, copy game.kitchen)
   (result, first) = cook_from(kitchen, game.puzzle.steps, from)
   await projector.play(film_of(kitchen, game.puzzle.steps, result, from: first))
-  if result.failure is none and pick != :draft { progress.record_dinner(pick, result.paces()) }
+  if result.failure is none and pick != :draft {
+    progress.record_dinner(pick, kitchen, result.paces())
+  }
 
   // Saving the score may have brought in a newer kitchen, which this dinner says nothing about.
   if game.pick != pick or game.kitchen != kitchen { return }
