@@ -18,9 +18,9 @@ fn shown(kind: Kind) -> Unit? {
   if hand.landing is some(unit) and unit.kind == kind { unit } else { game.kitchen.units.get(kind) }
 }
 
-live tray_label = if service.is_served {
+live tray_label = if service.is_solved {
   "Bon appétit"
-} else if game.kitchen.units.size == game.kinds.size and not game.kinds.is_empty() {
+} else if game.waiting.is_empty() and not game.kinds.is_empty() {
   "Drag a unit here to send it back"
 } else {
   "Delivery"
@@ -48,7 +48,7 @@ pub view Board() {
   >
     <RoomPlan room={@room}/>
     <Tray tray={hand.tray} label={@tray_label}/>
-    if service.is_served { <Servings pick={game.pick} tray={hand.tray}/> }
+    if service.is_solved { <Servings pick={game.pick} tray={hand.tray}/> }
     <g class="on-floor">
       for unit in @units key unit.kind { <Sweep unit={unit}/> }
     </g>

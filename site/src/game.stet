@@ -32,7 +32,8 @@ pub live kitchen: Kitchen = match @work {
   :design(design) => design.kitchen()
 }
 
-pub live kinds: List<Kind> = @draft?.kinds else @puzzle.answer.map(unit => unit.kind)
+pub live kinds: List<Kind> = @draft?.kinds else @puzzle.kinds()
+pub live waiting: List<Kind> = @kitchen.waiting(@kinds)
 
 // A unit stops being selected if it's taken out of the draft.
 var last_selected: Kind? = none

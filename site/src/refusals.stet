@@ -1,7 +1,7 @@
 // Says why an edit to the draft is refused, and what the draft lacks.
 import ./rules/design { Design, Refusal, max_steps, max_title, max_words }
 import ./rules/finishing { Lack }
-import ./words { explain, listed, row_and_column }
+import ./words { explain, explain_waiting, row_and_column }
 
 pub fn explain_refusal(refusal: Refusal) -> Text {
   match refusal {
@@ -28,8 +28,7 @@ pub fn explain_lack(draft: Design, lack: Lack) -> Text {
       among = if cells.size > 2 { ", among them" } else { ":" }
       "Walls cut {cells.size.with_noun("cell", "cells")} of floor off from the doorway{among} {places}."
     }
-    :fitting(kinds) =>
-      "Still waiting to be fitted: {listed(kinds.map(kind => "the {kind.label}"))}."
+    :fitting(kinds) => explain_waiting(kinds)
     :service(failure) => {
       story = explain(draft.steps[failure.step], failure.trouble).join(" ")
       "This layout doesn't serve dinner, and stops at step {failure.step + 1}. {story}"

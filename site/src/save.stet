@@ -76,6 +76,8 @@ pub fn Saved.record_dinner(edit self, pick: Pick, kitchen: Kitchen, paces: Int) 
     @played(pick).best_paces == min(paces, old @played(pick).best_paces else paces)
   }
 
+  puzzle = pick.puzzle() else return
+  if not kitchen.waiting(puzzle.kinds()).is_empty() { return }
   best = min(paces, @played(pick).best_paces else paces)
   match pick {
     :dish(dish) => @best_paces[dish] = best

@@ -19,7 +19,8 @@ pub var offer: Size? = none
 pub data Objection { heading: Text, reasons: List<Text> }
 pub var objection: Objection? = none
 
-pub live is_served = @outcome is some(result) and result.failure is none
+// Dinner has been served, and with the whole delivery fitted, so it counts.
+pub live is_solved = @outcome is some(result) and result.failure is none and game.waiting.is_empty()
 
 pub live frame = projector.frame else opening_frame(game.kitchen.room)
 

@@ -6,7 +6,7 @@ import ./picture/dish_art { Plate }
 import ./rules/dinner { Failure }
 import ./service
 import ./show/projector
-import ./words { explain }
+import ./words { explain, explain_waiting }
 
 fn cook_or_skip() {
   game.select(none)
@@ -35,7 +35,7 @@ pub view Verdict() {
       }
     </div>
     <div class="verdict-buttons">
-      <button class.primary={not service.is_served} on.click={cook_or_skip()}>
+      <button class.primary={not service.is_solved} on.click={cook_or_skip()}>
         if service.serve.running {
           <Icon name={icons.fast_forward}/>"Skip to the end"
         } else {
@@ -49,10 +49,10 @@ pub view Verdict() {
         </button>
       }
       if game.draft is not none {
-        <button class.primary={service.is_served} on.click={drafting.finish()}>
+        <button class.primary={service.is_solved} on.click={drafting.finish()}>
           <Icon name={icons.check}/>"Finish"
         </button>
-      } else if service.is_served and game.pick is :dish(dish) and dish.next() is some(next) {
+      } else if service.is_solved and game.pick is :dish(dish) and dish.next() is some(next) {
         <button class="primary" on.click={game.open(:dish(next))}>
           "Next dinner"<Icon name={icons.arrow_right}/>
         </button>
@@ -73,11 +73,13 @@ view Blocked(failure: Failure) {
 view Served(paces: Int) {
   live par = game.puzzle.chefs_paces()
 
-  <div class="report served" class.starred={game.draft is none and paces <= @par}>
+  <div class="report served" class.starred={service.is_solved and game.draft is none and paces <= @par}>
     <Plate pick={game.pick}/>
     <strong>"Dinner is served, in {paces} paces!"</strong>
     <p>
-      if game.draft is not none {
+      if not service.is_solved {
+        "It doesn't count until the whole delivery is fitted. {explain_waiting(game.waiting)}"
+      } else if game.draft is not none {
         "Finish now, and this becomes the chef's kitchen."
       } else if paces < @par {
         "That beats the chef's {@par}, and earns a star."

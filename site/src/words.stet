@@ -42,12 +42,16 @@ fn names_of(things: [Thing], goal: Kind? = none) -> Text {
   listed(names)
 }
 
+pub fn explain_waiting(kinds: [Kind]) -> Text {
+  "Still waiting to be fitted: {names_of(kinds.map(kind => Thing.unit(kind)))}."
+}
+
 // Says what went wrong in a step, and names each thing that's to blame.
 pub fn explain(step: Step, trouble: Trouble) -> List<Text> {
   station = step.station.label
   things = trouble.things()
   match trouble {
-    :unfitted(_) => ["Still waiting to be fitted: {names_of(things)}."]
+    :unfitted(kinds) => [explain_waiting(kinds)]
     :no_way_to_station(_) if things == [Thing.wall] => [
       "The {station} faces the wall, so the cook has nowhere to stand.",
     ]

@@ -47,7 +47,7 @@ pub fn Design.of(title: Str, puzzle: Puzzle, kitchen: Kitchen) -> Design {
   Design {
     title,
     room: FloorPlan.of(kitchen.room),
-    kinds: puzzle.answer.map(unit => unit.kind),
+    kinds: puzzle.kinds(),
     fitted: kitchen.units.values(),
     fixed: puzzle.fixed,
     steps: puzzle.steps,

@@ -20,7 +20,7 @@ pub fn lacking_to_finish(draft: Design) -> List<Lack> {
   // This tries the very kitchen that the finished dinner's hints would lead to.
   puzzle = draft.puzzle()
   chefs = puzzle.kitchen_with(puzzle.answer)
-  waiting = draft.kinds.filter(kind => not chefs.units.has(kind))
+  waiting = chefs.waiting(draft.kinds)
   if not waiting.is_empty() { lacks.push(:fitting(waiting)) }
   if lacks.is_empty() and cook(chefs, puzzle.steps).failure is some(failure) {
     lacks.push(:service(failure))

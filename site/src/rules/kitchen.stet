@@ -24,6 +24,11 @@ pub fn Kitchen.new(room: Room, fixed: [Kind] = []) -> Kitchen {
   Kitchen { room, fixed, units: Map() }
 }
 
+// Those of a dinner's units that are still in the delivery.
+pub fn Kitchen.waiting(self, kinds: [Kind]) -> List<Kind> {
+  kinds.filter(kind => not @units.has(kind))
+}
+
 // A unit doesn't get in its own way, since it leaves its old place when it's put in a new one.
 pub fn Kitchen.has_room_for(self, unit: Unit) -> Bool {
   claim result == every cell: Cell {

@@ -9,9 +9,9 @@ import ./unit { Kind, Unit }
 // start, and only their hinges can be changed.
 pub data Puzzle { plan: Text, steps: List<Step>, fixed: List<Kind> = [], answer: List<Unit> }
 
-pub fn Puzzle.delivered(self) -> List<Kind> {
-  @answer.map(unit => unit.kind).filter(kind => not @fixed.has(kind))
-}
+pub fn Puzzle.kinds(self) -> List<Kind> { @answer.map(unit => unit.kind) }
+
+pub fn Puzzle.delivered(self) -> List<Kind> { @kinds().filter(kind => not @fixed.has(kind)) }
 
 pub fn Puzzle.allows(self, unit: Unit) -> Bool {
   chefs = @answer.first_where(it => it.kind == unit.kind) else return false
