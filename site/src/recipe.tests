@@ -1,9 +1,10 @@
-import test_tabs
+import test_tabs { BrowserTab, css }
 import ./helpers {
   cook_quickly, expect_steps_beside_their_arcs, open_kitchen, piece, drag_to, open_draft, place_of,
-  skip_to_the_end, take_every_hint,
+  skip_to_the_end, take_every_hint, open_phone, save_of_draft, is_within,
 }
 import ./rules/design { Design }
+import ./rules/grid { Cell }
 import ./rules/helpers as layouts { at }
 
 with test_tabs
@@ -79,4 +80,42 @@ test "the largest dinner's whole delivery can be picked up, and a phone shows ea
 
   take_every_hint(tab)
   if width == 360 { expect_steps_beside_their_arcs(tab, largest_draft().steps) }
+}
+
+// Its second step opens all eight doors, and most of them hit something.
+fn crowded_draft() -> Design {
+  units = [
+    at(:fridge, 1, 1),
+    at(:oven, 2, 1),
+    at(:cupboard, 3, 1, hinge: :right),
+    at(:freezer, 4, 1),
+    at(:larder, 4, 3, facing: :west),
+    at(:back_door, 0, 3, facing: :east),
+    at(:drawers, 1, 4, facing: :east),
+    at(:dishwasher, 2, 5, facing: :north),
+    at(:hob, 3, 5, facing: :north),
+  ]
+  var draft = Design.blank().resized(5, 5).with_doorway(Cell { x: 4, y: 6 })
+  for unit in units { draft = draft.with_delivered(unit.kind).with_fitted(unit) }
+  draft.with_steps([
+    Step { words: "Find the tin", station: :hob, open: [:cupboard] },
+    Step { words: "Serve everything, now", station: :hob, open: draft.doors() },
+  ])
+}
+
+fn expect_cells_of_20_pixels(tab: BrowserTab) {
+  expect tab.bounding_boxes(css(".tile")).all(cell => min(cell.width, cell.height) >= 20.0)
+}
+
+test "on a phone, a long report leaves cells of 20 pixels, and all eight doors of its step" {
+  set_time_limit(120s)
+  (width, height) = each((360, 700), (375, 553))
+  span = each(5, 7)
+  draft = crowded_draft().resized(span, span)
+  tab = open_phone(save_of_draft(draft), width: width, height: height)
+  tab.click("Recipe")
+  expect cook_quickly(tab).starts_with("Stopped at step 2: Serve everything, now")
+  expect_cells_of_20_pixels(tab)
+  if height == 700 { expect_steps_beside_their_arcs(tab, draft.steps) }
+  expect is_within(tab.bounding_box(css(".report strong")), tab.bounding_box(css(".report")))
 }
