@@ -4,6 +4,7 @@ import ./helpers {
   skip_to_the_end, take_every_hint, open_phone, save_of_draft, is_within,
 }
 import ./rules/design { Design }
+import ./rules/floor_plan { Span }
 import ./rules/grid { Cell }
 import ./rules/helpers as layouts { at }
 
@@ -118,4 +119,34 @@ test "on a phone, a long report leaves cells of 20 pixels, and all eight doors o
   expect_cells_of_20_pixels(tab)
   if height == 700 { expect_steps_beside_their_arcs(tab, draft.steps) }
   expect is_within(tab.bounding_box(css(".report strong")), tab.bounding_box(css(".report")))
+}
+
+type Report = served | blocked | objection
+
+// It has all twelve units, most of them waiting, and words as wide as they come.
+fn draft_for(report: Report, width: Span, depth: Span) -> Design {
+  var draft = Design.blank().resized(width, depth)
+  for kind in Kind.all { draft = draft.with_delivered(kind) }
+  draft = draft.with_fitted(at(:worktop, 1, 1)).with_fitted(at(:drawers, 3, 1))
+  step = Step { words: "W".repeat(60), station: :worktop, open: [:drawers] }
+  draft.with_steps([
+    step,
+    if report == :served { step } else { Step { ..step, open: draft.doors() } },
+  ])
+}
+
+test "in any room, on any screen and under any report, a cell is at least 20 pixels" {
+  set_time_limit(240s)
+  (width, depth) = each((3, 3), (3, 7), (7, 3), (7, 7))
+  report = Report.all[each(0..Report.all.size)]
+  draft = draft_for(report, width, depth)
+  tab = open_phone(save_of_draft(draft))
+  tab.click("Recipe")
+  if report == :objection { tab.click("Finish") } else { _ = cook_quickly(tab) }
+  expect tab.count(css(".report.served")) == if report == :served { 1 } else { 0 }
+  expect_steps_beside_their_arcs(tab, draft.steps)
+  for (across, down) in [(360, 700), (360, 640), (375, 553), (740, 360), (844, 390), (900, 700)] {
+    tab.resize(across, down)
+    expect_cells_of_20_pixels(tab)
+  }
 }
