@@ -193,7 +193,8 @@ dialog.help { width: 50rem; max-width: calc(100vw - 1.5rem) }
   .report .plate { animation: none }
 }
 
-/* On a narrow screen the recipe goes below the kitchen, which shrinks until there's room for a step. */
+/* On a narrow screen the recipe goes below the kitchen, which shrinks until there's room for a step.
+   Once the kitchen is as small as it may be, the report gives way, and after that the page scrolls. */
 @media (max-width: 52rem) {
   .page { grid-template-columns: minmax(0, 1fr); max-height: none; gap: 0; padding: 0.4rem 0.75rem 0 }
   .masthead { gap: 0 }
@@ -203,7 +204,7 @@ dialog.help { width: 50rem; max-width: calc(100vw - 1.5rem) }
   .masthead .icon, .toolbar .icon { width: 2.2rem; min-width: 0; padding: 0 }
   main { display: flex; flex-direction: column; gap: 0.2rem }
   aside, .workshop { display: contents }
-  #board { flex: 0 1 auto; height: auto; min-height: 0; max-height: max(62dvh, 16rem) }
+  #board { flex: 0 1000000 auto; height: auto; max-height: max(62dvh, 16rem) }
   #board.held { flex: none; max-height: none }
 
   .toolbar, .toolbar [role=group] { column-gap: 0.15rem; row-gap: 0.2rem }
@@ -229,12 +230,37 @@ dialog.help { width: 50rem; max-width: calc(100vw - 1.5rem) }
   .designer > header { margin: 0 }
   .designer hgroup, .designer input:focus ~ .step-numbers { display: none }
   .designer [role=tablist] { padding-inline: 0.7rem }
-  .designer :is([role=tab], header input) { height: 2.2rem; min-height: 0; padding-block: 0 }
+  .designer :is([role=tab], header input[aria-label=Title]) { height: 2.2rem; min-height: 0; margin-top: 0; padding-block: 0 }
   .designer .scroller { min-height: 8rem }
-  /* The draft's steps are narrower, since each has a handle and a pencil beside it. */
-  .scroller:has(.step-row) .step-gauge { margin-inline: 3.4rem }
+  /* A draft's step has its handle and its pencil in its top corners, so that its doors get the whole
+     width. Their sizes are set here, since the gauge has to wrap just as the step does. */
+  .designer .scrolled:has(.step-row) { padding-inline: 0.3rem }
+  .designer li { gap: 0; padding: 0 }
+  .designer li button:not(.step) { position: relative; align-self: start; width: 2rem; min-width: 0; height: 2rem; min-height: 0; margin-inline: 0 -2rem }
+  .designer li .step-row button.icon { width: 2.5rem; margin-inline: -2.5rem 0 }
+  .designer .step-gauge { margin-inline: calc(0.3rem + 1px) }
+  .designer :is(.step, .step-gauge) { padding: 0.15rem 0.4rem; column-gap: 0.35rem; line-height: 1.15 }
+  .designer :is(.step, .step-gauge) .step-number { grid-row: auto; margin-inline-start: 1.6rem }
+  .designer :is(.step, .step-gauge) strong { align-self: center; margin-inline-end: 2rem }
+  .designer .needs { grid-column: 1 / -1; line-height: 1.65 }
 
   .verdict { position: sticky; bottom: 0; flex-direction: column; margin: 0 -0.75rem; padding: 0.2rem 0.75rem 0.4rem; background: var(--paper) }
   .verdict-buttons button { min-height: 2.75rem }
-  .report { margin: 0 0 0.4rem; padding: 0.45rem 0.75rem; font-size: 0.9rem; line-height: 1.3 }
+
+  /* A report that's squeezed scrolls under its heading, and keeps at least a line of each. */
+  .verdict:has(.report) { min-height: 7rem }
+  .verdict [role=status] { display: flex; flex-direction: column; min-height: 0 }
+  .report, .report.served { position: relative; display: flex; flex-direction: column; align-items: stretch; overflow-y: auto; scrollbar-width: thin }
+  .report { margin: 0 0 0.4rem; padding: 0 0.75rem; font-size: 0.9rem; line-height: 1.3 }
+  .report strong { position: sticky; top: 0; min-height: 1.5rem; overflow-y: auto; padding-top: 0.35rem; background: inherit }
+  .report p { flex-shrink: 1000000; min-height: 1.5rem; margin: 0 }
+  .report p span { display: block; padding-block: 0.1rem 0.35rem }
+  .report.served { padding-left: 3.7rem }
+  .report .plate { position: absolute; top: 0.3rem; left: 0.65rem; width: 2.4rem; height: 2.4rem; border-width: 3px; font-size: 1.1rem }
+}
+
+/* A page that may scroll anyway has no need to squeeze its report, but it mustn't cover the kitchen. */
+@media (max-width: 52rem) and (height < 700px) {
+  .verdict { flex: none }
+  .report { max-height: 25dvh }
 }

@@ -37,6 +37,7 @@ pub view Board() {
     viewBox="{hand.tray.corner.x} 0 {@size.x} {@size.y}"
     role="group"
     aria-label="The kitchen"
+    style.min-height="{hand.tray.least_height()}px"
     class.held={hand.framing is not none}
     style.width={if hand.framing is some(framing) { "{framing.width}px" }}
     style.height={if hand.framing is some(framing) { "{framing.height}px" }}

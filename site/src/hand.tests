@@ -86,13 +86,16 @@ fn middle(box: BoundingBox) -> Point {
   Point { x: box.x + box.width / 2.0, y: box.y + box.height / 2.0 }
 }
 
-// These two take a point on the screen, wherever the kitchen has got to.
-fn touch(tab: BrowserTab, point: Point) {
-  tab.finger_down(css("html"), point.x, point.y - tab.bounding_box(css("html")).y)
+// These two take a point on the screen, wherever the kitchen has got to. A step scrolls its target
+// into view, so each measures from one that's in view already.
+fn touch(tab: BrowserTab, kind: Kind, point: Point) {
+  box = tab.bounding_box(piece(kind))
+  tab.finger_down(piece(kind), point.x - box.x, point.y - box.y)
 }
 
 fn slide(tab: BrowserTab, point: Point) {
-  tab.finger_move(css("html"), point.x, point.y - tab.bounding_box(css("html")).y)
+  box = tab.bounding_box(css(".verdict-buttons"))
+  tab.finger_move(css(".verdict-buttons"), point.x - box.x, point.y - box.y)
 }
 
 fn feast_on_a_phone(width: Int = 360, height: Int = 700) -> BrowserTab {
@@ -115,7 +118,7 @@ test "on a phone, drawers that are slid to the right under a report stay in thei
   heading = if is_spoilt { "Stopped at step" } else { "Dinner is served, in 44 paces!" }
   expect cook_at_once(tab).starts_with(heading)
   cell = tile_at(tab, 2, 4)
-  touch(tab, middle(cell))
+  touch(tab, :drawers, middle(cell))
   slide(tab, middle(cell) + Point { x: cell.width })
   tab.finger_up()
   expect place_of(tab, :drawers) == "row 4, column 3, facing east"
@@ -128,7 +131,7 @@ test "on a phone, a tap that wobbles under a report leaves the drawers where the
   tab.click("Recipe")
   expect cook_at_once(tab).starts_with("Stopped at step")
   start = middle(tile_at(tab, 2, 4))
-  touch(tab, start)
+  touch(tab, :drawers, start)
   slide(tab, start + Point { x: 6.0 })
   tab.finger_up()
   expect place_of(tab, :drawers) == "row 4, column 2, facing east"
@@ -173,7 +176,7 @@ test "on any screen, whatever is showing, the kitchen keeps still while a unit i
   tab.scroll_by(css(".verdict-buttons"), 0.0, if height == 553 { 999.0 } else { -999.0 })
   seen = tab.bounding_boxes(css(".tile"))
   aim = middle(tile_at(tab, 4, 5))
-  touch(tab, middle(tile_at(tab, 2, 4)))
+  touch(tab, :drawers, middle(tile_at(tab, 2, 4)))
   if setting == :dinner_about_to_end {
     expect becomes_true(60s, () => tab.is_visible(css(".report")))
   }
@@ -197,7 +200,7 @@ test "a tap that takes a report away leaves its own unit picked" {
   expect cook_at_once(tab).starts_with("Stopped at step")
   start = middle(tile_at(tab, unit.corner.x, unit.corner.y))
   for wobble in each<List<F64>>([6.0], [0.0, 0.0]) {
-    touch(tab, start)
+    touch(tab, unit.kind, start)
     slide(tab, start + Point { x: wobble })
     tab.finger_up()
   }

@@ -116,7 +116,8 @@ pub fn expect_steps_beside_their_arcs(tab: BrowserTab, steps: [Step]) {
     expect is_within(tab.bounding_box(css(board)), clear)
     for kind in Kind.all {
       lit = tab.count(css(".on-floor [data-kind={kind.name}][data-emphasis=lit]"))
-      expect (lit == 1) == (kind == step.station or step.open.has(kind))
+      is_used = kind == step.station or step.open.has(kind)
+      expect (lit == 1) == (is_used and place_of(tab, kind) != "in the delivery")
     }
   }
 }

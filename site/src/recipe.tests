@@ -1,4 +1,4 @@
-import test_tabs { BrowserTab, css }
+import test_tabs { BoundingBox, BrowserTab, css }
 import ./helpers {
   cook_quickly, expect_steps_beside_their_arcs, open_kitchen, piece, drag_to, open_draft, place_of,
   skip_to_the_end, take_every_hint, open_phone, save_of_draft, is_within,
@@ -108,6 +108,29 @@ fn expect_cells_of_20_pixels(tab: BrowserTab) {
   expect tab.bounding_boxes(css(".tile")).all(cell => min(cell.width, cell.height) >= 20.0)
 }
 
+const line_height = 17.0
+
+// Scrolling it shows its last line and then its first, with its heading in view all the while.
+fn expect_a_readable_report(tab: BrowserTab, screen_height: Int) {
+  for distance in [999.0, -999.0] {
+    tab.scroll_by(css(".report p"), 0.0, distance)
+    [report, heading, words] = ["", "strong", "p span"].map(
+      part => tab.bounding_box(css(".report {part}"))
+    ) else panic("there are three parts")
+    line = BoundingBox {
+      ..words,
+      y: if distance > 0.0 { words.y + words.height - line_height } else { words.y },
+      height: line_height,
+    }
+
+    expect is_within(heading, report) and heading.height >= line_height
+    expect is_within(line, report) and line.y > heading.y + heading.height - 1.0
+    if screen_height >= 553 {
+      expect report.y >= 0.0 and report.y + report.height <= F64(screen_height)
+    }
+  }
+}
+
 test "on a phone, a long report leaves cells of 20 pixels, and all eight doors of its step" {
   set_time_limit(120s)
   (width, height) = each((360, 700), (375, 553))
@@ -118,7 +141,7 @@ test "on a phone, a long report leaves cells of 20 pixels, and all eight doors o
   expect cook_quickly(tab).starts_with("Stopped at step 2: Serve everything, now")
   expect_cells_of_20_pixels(tab)
   if height == 700 { expect_steps_beside_their_arcs(tab, draft.steps) }
-  expect is_within(tab.bounding_box(css(".report strong")), tab.bounding_box(css(".report")))
+  expect_a_readable_report(tab, height)
 }
 
 type Report = served | blocked | objection
@@ -148,5 +171,6 @@ test "in any room, on any screen and under any report, a cell is at least 20 pix
   for (across, down) in [(360, 700), (360, 640), (375, 553), (740, 360), (844, 390), (900, 700)] {
     tab.resize(across, down)
     expect_cells_of_20_pixels(tab)
+    expect_a_readable_report(tab, down)
   }
 }

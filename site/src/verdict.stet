@@ -24,7 +24,7 @@ pub view Verdict() {
       if service.objection is some(objection) {
         <div class="report blocked">
           <strong>{objection.heading}</strong>
-          <p>{objection.reasons.join(" ")}</p>
+          <Details>{objection.reasons.join(" ")}</Details>
         </div>
       } else if service.outcome is some(result) {
         if result.failure is some(failure) {
@@ -61,12 +61,17 @@ pub view Verdict() {
   </div>
 }
 
+// On a phone the paragraph may be squeezed, and its words then run on below it, to be scrolled to.
+view Details(children: view()) {
+  <p><span>children()</span></p>
+}
+
 view Blocked(failure: Failure) {
   step = game.puzzle.steps.get(failure.step) else return
 
   <div class="report blocked">
     <strong>"Stopped at step {failure.step + 1}: {step.words}"</strong>
-    <p>{explain(step, failure.trouble).join(" ")}</p>
+    <Details>{explain(step, failure.trouble).join(" ")}</Details>
   </div>
 }
 
@@ -76,7 +81,7 @@ view Served(paces: Int) {
   <div class="report served" class.starred={service.is_solved and game.draft is none and paces <= @par}>
     <Plate pick={game.pick}/>
     <strong>"Dinner is served, in {paces} paces!"</strong>
-    <p>
+    <Details>
       if not service.is_solved {
         "It doesn't count until the whole delivery is fitted. {explain_waiting(game.waiting)}"
       } else if game.draft is not none {
@@ -88,6 +93,6 @@ view Served(paces: Int) {
       } else {
         "The chef's kitchen takes {@par}. Match that for a star."
       }
-    </p>
+    </Details>
   </div>
 }

@@ -7,6 +7,7 @@ import ../rules/unit { Kind, Unit }
 
 pub const tile = F64(cell_size)
 const tray_gap = 14.0
+const least_cell_pixels = 20.0
 
 pub data Point { x: F64 = 0.0, y: F64 = 0.0 }
 pub Point is vector
@@ -78,6 +79,11 @@ fn row_width(kinds: [Kind], scale: F64) -> F64 {
 }
 
 pub fn TrayPlan.picture_size(self) -> Point { Point { x: @size.x, y: @corner.y + @size.y } }
+
+// The picture's least height on the screen, in pixels. It's rounded up, so that no cell falls short.
+pub fn TrayPlan.least_height(self) -> F64 {
+  (@picture_size().y / tile * least_cell_pixels).floor() + 1.0
+}
 
 // A wide unit that has been stood on end is drawn smaller, to stay in its row.
 pub fn TrayPlan.scale_of(self, unit: Unit) -> F64 {
