@@ -1,5 +1,8 @@
-import test_tabs { css }
-import ./helpers { click_cell, drag_to, kitchen_in, open_draft, piece, place_of }
+import test_tabs { css, open_tab }
+import ./helpers {
+  choose, start_draft, take_every_hint, click_cell, drag_to, kitchen_in, open_draft, piece,
+  place_of,
+}
 import ./rules/design { Design }
 import ./rules/helpers as layouts { beans_on_toast }
 
@@ -72,4 +75,19 @@ test "a spell of typing in the title is one edit, and is saved as it's typed" {
   tab.type("Title", "Waffles")
   tab.reload()
   expect tab.value("Title") == "Waffles"
+}
+
+test "typing whose first key leaves the title as it was is still an edit of its own" {
+  tab = open_tab("/")
+  choose(tab, 7)
+  take_every_hint(tab)
+  start_draft(tab, "from Sunday Roast")
+  tab.press_in(piece(:oven), "f")
+  tab.focus("Title")
+  for key in ["home", "shift+right", "S", "u", "p", "e", "r", "space", "S"] { tab.press(key) }
+  expect tab.value("Title") == "Super Sunday Roast"
+  tab.click("Undo")
+  expect tab.value("Title") == "Sunday Roast" and place_of(tab, :oven).ends_with("on the left")
+  tab.click("Undo")
+  expect place_of(tab, :oven).ends_with("on the right") and tab.is_disabled("Undo")
 }
