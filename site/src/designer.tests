@@ -1,4 +1,4 @@
-import test_tabs { css, open_tab }
+import test_tabs { BrowserTab, css, open_tab }
 import ./helpers {
   choose, start_draft, take_every_hint, click_cell, drag_to, kitchen_in, open_draft, piece,
   place_of,
@@ -90,4 +90,60 @@ test "typing whose first key leaves the title as it was is still an edit of its 
   expect tab.value("Title") == "Sunday Roast" and place_of(tab, :oven).ends_with("on the left")
   tab.click("Undo")
   expect place_of(tab, :oven).ends_with("on the right") and tab.is_disabled("Undo")
+}
+
+// A finger can edit the kitchen while the title keeps the focus, so only `leave` and Undo and Redo
+// take it away.
+type Deed = same_title | new_title | other_edit | leave | undo | redo
+type Deeds = List<Deed> where it.size <= 12
+
+// The title, and whether there's an oven.
+fn version_in(tab: BrowserTab) -> (Text, Bool) {
+  (tab.value("Title"), tab.count(piece(:oven)) == 1)
+}
+
+test "Undo and Redo go through each edit, and each spell of typing that changed the title" (
+  deeds: Deeds,
+) {
+  set_time_limit(120s)
+  tab = open_draft(Design { ..beans_on_toast(), title: "a" })
+  var versions: List<(Text, Bool)> = [version_in(tab)]
+  var current = 0, has_spell_changed = false
+  for index, deed in deeds {
+    (title, has_oven) = copy versions[current]
+    match deed {
+      :same_title => tab.type("Title", title)
+      :new_title => {
+        letter = "bcdefghijklm"[index..index + 1]
+        tab.type("Title", letter)
+        if not has_spell_changed { current += 1 }
+        versions = versions[..current] + [(Text(letter), has_oven)]
+      }
+      :other_edit => {
+        tab.fire_event("oven", "click")
+        current += 1
+        versions = versions[..current] + [(title, not has_oven)]
+      }
+      :leave => tab.click("Units")
+      :undo => {
+        tab.press_in(piece(:hob), "ctrl+z")
+        current = max(current - 1, 0)
+      }
+      :redo => {
+        tab.press_in(piece(:hob), "ctrl+shift+z")
+        current = min(current + 1, versions.size - 1)
+      }
+    }
+
+    if deed != :same_title { has_spell_changed = deed == :new_title }
+    expect version_in(tab) == versions[current]
+    expect tab.is_enabled("Redo") == (current < versions.size - 1)
+  }
+
+  for version in reverse versions[..current] {
+    tab.click("Undo")
+    expect version_in(tab) == version
+  }
+
+  expect tab.is_disabled("Undo")
 }
