@@ -208,16 +208,12 @@ pub fn redesign(edited: fn(Design) -> Design fails Refusal) {
   change_to(:design(changed))
 }
 
-// A spell of typing is one step to undo.
+// A spell of typing is one step to undo, and this is true once it has changed the title.
 var is_typing = false
 
 pub fn retitle(title: Str) {
   design = copy (@draft else return)
-  change_to(
-    :design(Design { ..design, title }),
-    is_new_step: not (@is_typing and @history.can_undo()),
-  )
-  @is_typing = true
+  change_to(:design(Design { ..design, title }), is_typed: true)
 }
 
 pub fn stop_typing() { @is_typing = false }
@@ -240,12 +236,14 @@ pub fn begin_move() -> Bool {
   (@pick, @work) == shown
 }
 
-fn change_to(take changed: Work, is_new_step: Bool = true) {
+fn change_to(take changed: Work, is_typed: Bool = false) {
   @refusal = none
   if not begin_move() or changed == @work { return }
   before = replace(edit @work, changed)
-  if is_new_step { @history.record(before) }
+  is_same_spell = is_typed and @is_typing and @history.can_undo()
+  if not is_same_spell { @history.record(before) }
   note_change()
+  @is_typing = is_typed
 }
 
 fn note_change() {
