@@ -2,7 +2,7 @@ import json
 import test_tabs { BrowserTab, css, open_tab, wait }
 import ./helpers {
   choose, cook_quickly, dinner_in, fit_first_kitchen, kitchen_in, open_kitchen, open_with, piece,
-  place_of, save_of, saved_in,
+  place_of, save_of, saved_in, take_every_hint,
 }
 import ./rules/grid { Direction }
 import ./rules/helpers as layouts
@@ -40,6 +40,20 @@ test "a slower dinner doesn't replace a quicker one" {
   _ = cook_quickly(tab)
   tab.click("Menu")
   expect tab.texts(css(".choice small"))[0] == "11 paces"
+}
+
+test "a saved count below 1 is no score, and a real dinner takes its place" {
+  tab = open_with(`{"best_paces":[["toast",-4],["souffle",9],["pancakes",0]]}`)
+  expect tab.texts(css(".tally")) == ["1/10"]
+  tab.click("Menu")
+  expect tab.texts(css(".choice small"))[..3] == ["Not served yet", "9 paces", "Not served yet"]
+  expect tab.count(css("[data-medal=starred]")) == 0
+  tab.click("Close")
+  take_every_hint(tab)
+  _ = cook_quickly(tab)
+  tab.click("Menu")
+  expect tab.texts(css("[data-medal=starred] :is(strong, small)"))
+    == ["1. Midnight Toast", "12 paces"]
 }
 
 test "leaving in the middle of a dinner gives neither dish the credit" {
