@@ -102,6 +102,13 @@ pub fn Saved.delete(edit self, dinner: Design) {
 }
 
 pub fn read_save(text: Str) -> Saved? {
+  // Whatever the text holds, no dinner comes out with a best count that no cook could have walked.
+  claim if result is some(sound) {
+    every pick: Pick {
+      if sound.played(pick).best_paces is some(paces) { paces >= 1 }
+    }
+  }
+
   var saved = json.try_decode<Saved>(text) else try salvage(text)
   if saved.draft is some(draft) and not draft.is_sound() { saved.draft = none }
   saved.own.retain((dinner, _) => is_finished(dinner))

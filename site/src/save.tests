@@ -69,6 +69,17 @@ test "junk in the draft, or in a dinner, its kitchen or its score, costs only th
   }
 }
 
+test "a count costs just its own score if it's below 1, and otherwise nothing" (drawn: Int) {
+  paces = each(drawn, 0, 1)
+  var saved = full_save()
+  saved.best_paces[:cake] = paces
+  saved.own[titled("Supper")].best_paces = paces
+
+  // Other damage has the save read an entry at a time.
+  text = json.encode(saved).replace(`"latest":"toast"`, each(`"latest":"toast"`, `"latest":7`))
+  expect read_save(text) == if paces >= 1 { saved } else { without(:score) }
+}
+
 test "a draft that no edits could make is dropped, and so is a dinner that can't be served" {
   supper = titled("Supper")
   text = json.encode(full_save())
