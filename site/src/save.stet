@@ -112,6 +112,11 @@ pub fn read_save(text: Str) -> Saved? {
   var saved = json.try_decode<Saved>(text) else try salvage(text)
   if saved.draft is some(draft) and not draft.is_sound() { saved.draft = none }
   saved.own.retain((dinner, _) => is_finished(dinner))
+  saved.best_paces.retain((_, paces) => paces >= 1)
+  for _, edit played in saved.own {
+    if played.best_paces is some(paces) and paces < 1 { played.best_paces = none }
+  }
+
   saved
 }
 
