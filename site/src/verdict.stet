@@ -78,7 +78,10 @@ view Blocked(failure: Failure) {
 view Served(paces: Int) {
   live par = game.puzzle.chefs_paces()
 
-  <div class="report served" class.starred={service.is_solved and game.draft is none and paces <= @par}>
+  <div
+    class="report served"
+    class.starred={service.is_solved and game.draft is none and paces <= @par}
+  >
     <Plate pick={game.pick}/>
     <strong>"Dinner is served, in {paces} paces!"</strong>
     <Details>

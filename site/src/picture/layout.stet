@@ -80,7 +80,8 @@ fn row_width(kinds: [Kind], scale: F64) -> F64 {
 
 pub fn TrayPlan.picture_size(self) -> Point { Point { x: @size.x, y: @corner.y + @size.y } }
 
-// The picture's least height on the screen, in pixels. It's rounded up, so that no cell falls short.
+// The picture's least height on the screen, in pixels. It's rounded up, so that no cell falls
+// short.
 pub fn TrayPlan.least_height(self) -> F64 {
   (@picture_size().y / tile * least_cell_pixels).floor() + 1.0
 }
