@@ -91,7 +91,11 @@ fn Album.add_the_notices(edit self) {
   choose(@tab, 3)
   @tab.set_storage_full(true)
   @tab.click("Hint")
-  @add_with_hovers("body > :not(.page)", ["Dismiss"])
+  @add_with_hovers("#notices", ["Dismiss"])
+
+  // A notice is moved into a dialog that opens, so as to stay on top.
+  @tab.click("Menu")
+  @add("#notices")
 }
 
 fn photograph_buttons(is_dark: Bool) -> Text {
