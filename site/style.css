@@ -36,9 +36,9 @@ html, body { background: var(--paper) }
 main { display: grid; grid-template-columns: minmax(0, 1fr) min(27.5rem, 40%); gap: 1.5rem }
 .workshop { display: grid; grid-template-rows: minmax(0, 1fr) auto; gap: 0.5rem; min-height: 0 }
 aside { display: flex; flex-direction: column; gap: 0.75rem; min-height: 0; padding-top: clamp(0px, 20dvh - 7rem, 4rem) }
-/* A button that has colours of its own keeps them, as do those of Stet's notices, outside the page. */
-:where(.page) button:not(.primary, .danger, .ghost, .plain, [role=tab], :where(.designer li *)) { border: 1px solid var(--rule); background: var(--sheet) }
-:where(.page) button:not(.primary, .danger, .ghost, .plain, [role=tab], :where(.designer li *)):enabled:hover { border-color: var(--muted-foreground) }
+/* A button that has colours of its own keeps them, as do those on Stet's notices. */
+button:not(.primary, .danger, .ghost, .plain, [role=tab], :where(.designer li *, #notices *)) { border: 1px solid var(--rule); background: var(--sheet) }
+button:not(.primary, .danger, .ghost, .plain, [role=tab], :where(.designer li *, #notices *)):enabled:hover { border-color: var(--muted-foreground) }
 /* It reaches the foot of the window, so that a page that gets shorter isn't scrolled back. */
 .scroll-prop { position: absolute; width: 1px; height: 100dvh; visibility: hidden }
 
