@@ -195,6 +195,22 @@ test "a slower dinner that's carried on doesn't replace the best count of the pl
   expect own_dinners_in(tab) == ["Beans on Toast: 13 paces, starred"]
 }
 
+test "a quicker dinner that's carried on with a unit waiting ends the offer, and doesn't count" {
+  set_time_limit(120s)
+  tab = open_draft(beans_on_toast().with_delivered(:worktop).with_fitted(at(:worktop, 4, 1)))
+  tab.click("Finish")
+  take_every_hint(tab)
+  expect cook_quickly(tab)
+    == "Dinner is served, in 15 paces! / That's as brisk as the chef's own kitchen, and earns a star."
+  for kind in [Kind.worktop, :fridge] { tab.press_in(piece(kind), "backspace") }
+  expect cook_quickly(tab).starts_with("Stopped at step 2")
+  fit(tab, at(:fridge, 2, 1, hinge: :right))
+  tab.click(from_2)
+  expect skip_to_the_end(tab)
+    == "Dinner is served, in 13 paces! / It doesn't count until the whole delivery is fitted. Still waiting to be fitted: the worktop."
+  expect offer_in(tab) is none and own_dinners_in(tab) == ["Beans on Toast: 15 paces, starred"]
+}
+
 // Step 2 opens the fridge into the cupboard's door.
 fn stop_the_draft_at_step_2() -> BrowserTab {
   tab = open_draft(beans_on_toast().with_fitted(at(:fridge, 1, 3, facing: :east)))

@@ -1,7 +1,8 @@
+import json
 import test_tabs { BrowserTab, css, open_tab }
 import ./helpers {
   choose, start_draft, take_every_hint, click_cell, drag_to, kitchen_in, open_draft, piece,
-  place_of,
+  place_of, saved_in,
 }
 import ./rules/design { Design }
 import ./rules/helpers as layouts { beans_on_toast }
@@ -90,6 +91,29 @@ test "typing whose first key leaves the title as it was is still an edit of its 
   expect tab.value("Title") == "Sunday Roast" and place_of(tab, :oven).ends_with("on the left")
   tab.click("Undo")
   expect place_of(tab, :oven).ends_with("on the right") and tab.is_disabled("Undo")
+}
+
+test "typing that changes the title and then changes it back is still one edit" {
+  tab = open_draft(beans_on_toast())
+  tab.click("oven")
+  tab.focus("Title")
+  for key in ["end", "x", "backspace"] { tab.press(key) }
+  tab.click("Undo")
+  expect tab.value("Title") == "Beans on Toast" and place_of(tab, :oven) == "in the delivery"
+  tab.click("Undo")
+  expect tab.count(piece(:oven)) == 0 and tab.is_disabled("Undo")
+}
+
+test "typing that goes on after another tab's edit can be undone, as far as that edit" {
+  tab = open_draft(beans_on_toast())
+  tab.type("Title", "Beans")
+  var saved = saved_in(tab)
+  saved.draft = Design { ..beans_on_toast(), title: "Toast" }
+  tab.store(:local, "every-door", json.encode(saved))
+  expect tab.is_focused("Title") and tab.is_disabled("Undo")
+  tab.type("Title", "Toast for two")
+  tab.click("Undo")
+  expect tab.value("Title") == "Toast" and tab.is_disabled("Undo")
 }
 
 // A finger can edit the kitchen while the title keeps the focus, so only `leave` and Undo and Redo

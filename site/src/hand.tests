@@ -82,6 +82,22 @@ test "a wide unit lands on the two cells that are nearest" {
   }
 }
 
+test "a click on a tile fits a wide unit just where a drag would, though there's room the other way" {
+  tab = open_tab("/")
+  choose(tab, 6)
+  tab.click(piece(:larder))
+  is_to_the_right = each(true, false)
+  tab.point_at(css(board), if is_to_the_right { 220.0 } else { 200.0 }, 270.0)
+  tab.pointer_down()
+  tab.pointer_up()
+  if is_to_the_right {
+    expect place_of(tab, :larder) == "row 4, column 3, facing north, hinge on the left"
+  } else {
+    expect tab.is_visible("There's no room for the larder there.")
+    expect place_of(tab, :larder) == "in the delivery" and tab.is_disabled("Undo")
+  }
+}
+
 fn middle(box: BoundingBox) -> Point {
   Point { x: box.x + box.width / 2.0, y: box.y + box.height / 2.0 }
 }

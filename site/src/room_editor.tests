@@ -1,5 +1,5 @@
-import test_tabs { css, open_blank_tab }
-import ./helpers { click_cell, drag_to, kitchen_in, open_draft, place_of, start_draft }
+import test_tabs { css, open_blank_tab, open_tab }
+import ./helpers { choose, click_cell, drag_to, kitchen_in, open_draft, place_of, start_draft }
 import ./rules/helpers as layouts { beans_on_toast }
 
 with test_tabs
@@ -39,6 +39,17 @@ test "the room is 3 to 7 cells each way, and can't shrink past its doorway" {
   expect tab.is_visible("The doorway would have no place. Move it first.")
   while tab.is_enabled("Shallower") { tab.click("Shallower") }
   expect tab.texts(css("output")) == ["7 wide", "3 deep"]
+}
+
+test "the room can't shrink past its back door, and the doorway can't go on that" {
+  tab = open_tab("/")
+  choose(tab, 10)
+  start_draft(tab, "from The Feast")
+  for label in ["Room", "Narrower", "Narrower"] { tab.click(label) }
+  expect tab.texts(css("output")) == ["5 wide", "5 deep"]
+  expect tab.is_visible("The back door would have no place. Move it first.")
+  click_cell(tab, 5, 0)
+  expect tab.is_visible("The doorway can't go in a corner, or on the back door.")
 }
 
 test "taking a unit from the delivery stops the drawing of walls" {

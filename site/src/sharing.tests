@@ -3,7 +3,7 @@ import json
 import test_tabs { BrowserTab, css, open_tab }
 import ./helpers {
   choose, cook_quickly, dinner_in, fit, kitchen_in, move_step_down, open_draft, own_dinners_in,
-  start_draft, take_every_hint,
+  delete_own, start_draft, take_every_hint,
 }
 import ./rules/helpers as layouts { at, beans_on_toast }
 
@@ -64,6 +64,29 @@ test "a reordered Sunday Roast is sent under an awkward title, and the original 
   expect friend.texts(css(".piece.fixed .name")) == ["back door", "sink"]
   choose(tab, 7)
   expect cook_quickly(tab).starts_with("Dinner is served, in 27 paces!")
+}
+
+test "deleting the latest dinner opens the first of the ten, and not the one before it" {
+  tab = open_tab("/")
+  choose(tab, 3)
+  tab.visit("/#dinner={code_of(beans_on_toast())}")
+  delete_own(tab, 1)
+  for _ in 0..2 {
+    expect dinner_in(tab) == "Midnight Toast"
+    expect tab.stored(:local, "every-door")
+      == `{"latest":"toast","layouts":[],"best_paces":[],"own":[]}`
+    tab.reload()
+  }
+}
+
+test "deleting a dinner that isn't the latest leaves the latest open" {
+  tab = open_tab("/#dinner={code_of(beans_on_toast())}")
+  choose(tab, 3)
+  delete_own(tab, 1)
+  for _ in 0..2 {
+    expect dinner_in(tab) == "Pancakes" and own_dinners_in(tab).is_empty()
+    tab.reload()
+  }
 }
 
 fn bad_codes() -> List<Text> {

@@ -1,4 +1,4 @@
-import test_tabs { css, open_tab }
+import test_tabs { BrowserTab, css, open_tab }
 import ./helpers { board, choose, click_cell, drag_to, pick_up, piece, place_of, point_at_cell }
 
 with test_tabs
@@ -86,8 +86,59 @@ test "a wide unit turns in the delivery, and comes in that way round" {
   }
 }
 
+test "another tab's move takes a refusal away, but leaves the picked unit and its turn" {
+  tab = open_tab("/")
+  choose(tab, 6)
+  tab.press_in(piece(:larder), "r")
+  click_cell(tab, 1, 2)
+  expect tab.count(css(".refused")) == 1
+  open_tab("/").press_in(piece(:oven), "enter")
+  expect place_of(tab, :oven).starts_with("row") and tab.count(css(".refused")) == 0
+  expect tab.count(css("#unit-larder .selection")) == 1
+  expect place_of(tab, :larder) == "in the delivery, facing west"
+}
+
 test "a narrow unit doesn't turn in the delivery" {
   tab = open_tab("/")
   tab.press_in(piece(:cupboard), "r")
   expect place_of(tab, :cupboard) == "in the delivery" and tab.is_disabled("Turn")
+}
+
+fn advice_in(tab: BrowserTab) -> Text { tab.texts(css(".advice"))[0] }
+
+test "the cat won't be sent back, and says so until it's let go" {
+  tab = open_tab("/")
+  choose(tab, 5)
+  tab.click(piece(:cat))
+  expect advice_in(tab) == "Shh. The cat is asleep."
+  tab.press("backspace")
+  expect advice_in(tab) == "The cat is not going anywhere."
+  expect place_of(tab, :cat) == "row 2, column 3" and tab.is_disabled("Undo")
+  tab.press("escape")
+  expect advice_in(tab) == "Drag a unit to move it, or pick it to turn and flip it."
+}
+
+test "a turn in the delivery outlasts an Undo, but not a change of dinner" {
+  tab = open_tab("/")
+  choose(tab, 6)
+  for key in ["r", "enter"] { tab.press_in(piece(:larder), key) }
+  expect place_of(tab, :larder).starts_with("row")
+  tab.click("Undo")
+  expect place_of(tab, :larder) == "in the delivery, facing west"
+  for number in [1, 6] { choose(tab, number) }
+  expect place_of(tab, :larder) == "in the delivery"
+}
+
+test "a hint sends back the unit that's in its place, and one Undo takes back both" {
+  tab = open_tab("/")
+  choose(tab, 2)
+  tab.press_in(piece(:fridge), "enter")
+  expect place_of(tab, :fridge).starts_with("row 1, column 2")
+  tab.click("Hint")
+  expect place_of(tab, :worktop).starts_with("row 1, column 2")
+  expect tab.count(css("#unit-worktop .selection")) == 1
+  expect place_of(tab, :fridge) == "in the delivery"
+  tab.click("Undo")
+  expect place_of(tab, :fridge).starts_with("row 1, column 2")
+  expect place_of(tab, :worktop) == "in the delivery"
 }
