@@ -1,5 +1,8 @@
 import test_tabs { BrowserTab, becomes_true, css, open_blank_tab, open_tab, wait }
-import ./helpers { choose, cook_quickly, drag_to, fit_first_kitchen, piece, take_every_hint }
+import ./helpers {
+  choose, cook_quickly, drag_to, fit_first_kitchen, open_with_hints, piece, take_every_hint,
+  ticks_in,
+}
 import ./rules/unit { Kind }
 
 with test_tabs
@@ -46,9 +49,7 @@ test "wide units and sliding doors are drawn to their size" {
 }
 
 test "a drawer slides all the way out when its step opens it" {
-  tab = open_tab("/")
-  choose(tab, 4)
-  take_every_hint(tab)
+  tab = open_with_hints(4)
   tab.click("Cook")
   expect becomes_true(
     3s,
@@ -108,7 +109,7 @@ type Look = point | click | press_enter
 fn aftermath(tab: BrowserTab) -> (List<Text>, List<Text>, Int) {
   (
     tab.texts(css(".report, .verdict-buttons")),
-    [1, 2].map(n => tab.attribute(css("li:nth-child({n}) .step"), "data-progress") else ""),
+    ticks_in(tab),
     tab.count(css(".blamed, #impact, .servings")),
   )
 }
@@ -116,7 +117,7 @@ fn aftermath(tab: BrowserTab) -> (List<Text>, List<Text>, Int) {
 test "however dinner ended, each way of looking at a step shows its floor and changes nothing else" {
   floors: List<List<Text>> = [["lit", "lit", "dimmed"], ["lit", "dimmed", "lit"]]
   (wrongly_hung, blocked) = each((none, none), (some(Kind.cupboard), some(0)), (:fridge, 1))
-  (look, step) = (Look.all[each(0..3)], each(0..2))
+  (look, step) = (each(Look.all), each(0..2))
   tab = open_tab("/")
   fit_first_kitchen(tab)
   if wrongly_hung is some(kind) { tab.press_in(piece(kind), "f") }

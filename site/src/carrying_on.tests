@@ -1,8 +1,9 @@
 // Carrying on from the step that went wrong.
 import test_tabs { BoundingBox, BrowserTab, becomes_true, css, open_tab, wait }
 import ./helpers {
-  choose, cook_quickly, fit, open_draft, own_dinners_in, piece, report_in, skip_to_the_end,
-  take_every_hint, add_step, expect_steps_beside_their_arcs, is_within, move_step_down, start_draft,
+  add_step, choose, cook_in, cook_quickly, expect_steps_beside_their_arcs, fit, is_within,
+  move_step_down, open_draft, open_with_hints, own_dinners_in, piece, report_in, skip_to_the_end,
+  start_draft, take_every_hint, ticks_in,
 }
 import ./menu { Dish }
 import ./rules/link { code_of }
@@ -22,24 +23,6 @@ fn offer_in(tab: BrowserTab) -> Text? { tab.texts(css(".carry-on")).first() }
 
 fn flip(tab: BrowserTab, kind: Kind) { tab.press_in(piece(kind), "f") }
 
-fn is_cook_at(tab: BrowserTab, row: Int, column: Int) -> Bool {
-  tab.attribute(css("#cook"), "transform") == "translate({column * 60 + 30} {row * 60 + 30})"
-}
-
-fn ticks_in(tab: BrowserTab) -> List<Text> {
-  List.filled_by(
-    tab.count(css(".step")),
-    index => tab.attribute(css("#step-{index}"), "data-progress") else "",
-  )
-}
-
-fn open_with_hints(number: Int) -> BrowserTab {
-  tab = open_tab("/")
-  choose(tab, number)
-  take_every_hint(tab)
-  tab
-}
-
 fn stop_the_feast_at_step_3() -> BrowserTab {
   tab = open_with_hints(10)
   flip(tab, :oven)
@@ -54,13 +37,13 @@ test "The Feast is mended and carried on from step 3, and is served in all of it
   expect report_in(tab) == ""
   tab.set_frame_rate(10)
   tab.click(from_3)
-  expect is_cook_at(tab, 2, 5) and ticks_in(tab) == ["done", "done", "doing", "to_do"]
+  expect cook_in(tab) == (2, 5) and ticks_in(tab) == ["done", "done", "doing", "to_do"]
   shut = css(".leaf:is([transform='rotate(0)'], [transform='translate(0 0)'])")
   expect tab.count(css(".leaf")) == 5 and tab.count(shut) == 5
 
   // The cook would stand at row 4, column 3 to use the sink.
   always(
-    () => not is_cook_at(tab, 4, 3),
+    () => cook_in(tab) != (4, 3),
     () => {
       expect becomes_true(20s, () => tab.is_visible(css(".report")))
     },
@@ -98,7 +81,7 @@ test "after an undo, carrying on starts at the sink, and Cook still starts in th
   tab.click(each("Undo", "Hint"))
   (label, row, column) = each((from_2, 4, 3), ("Cook", 2, 7))
   tab.click(label)
-  expect is_cook_at(tab, row, column)
+  expect cook_in(tab) == (row, column)
   expect skip_to_the_end(tab) == feast_is_served and offer_in(tab) is none
 }
 
@@ -130,13 +113,13 @@ test "if a change has blocked an earlier step, the cook carries on from that one
   (kind, label) = each((Kind.drawers, "drawers"), (Kind.hob, "hob"))
   tab.press_in(piece(kind), "backspace")
   tab.click(from_3)
-  expect is_cook_at(tab, 4, 3) and ticks_in(tab) == ["done", "doing", "to_do", "to_do"]
+  expect cook_in(tab) == (4, 3) and ticks_in(tab) == ["done", "doing", "to_do", "to_do"]
   expect skip_to_the_end(tab)
     == "Stopped at step 2: Stir four pans at once / Still waiting to be fitted: the {label}."
 
   flip(tab, :fridge)
   tab.click(from_2)
-  expect is_cook_at(tab, 2, 7) and skip_to_the_end(tab).starts_with("Stopped at step 1")
+  expect cook_in(tab) == (2, 7) and skip_to_the_end(tab).starts_with("Stopped at step 1")
   expect offer_in(tab) is none and tab.texts(css(".tally")) == ["0/10"]
 }
 
@@ -155,7 +138,7 @@ type Ending = start_over | reload | other_dinner | other_tab | missed_save
 
 test "Start over, a reload, another dinner and another tab's change each take the offer away" {
   tab = stop_the_feast_at_step_3()
-  match Ending.all[each(0..Ending.all.size)] {
+  match each(Ending.all) {
     :start_over => for label in ["Start over", "Undo"] { tab.click(label) }
     :reload => tab.reload()
     :other_dinner => for number in [3, 10] { choose(tab, number) }
@@ -237,7 +220,7 @@ type Rewrite = reworded | added | removed | undone | other_tab
 test "any change to the draft's steps takes the offer away, and Undo doesn't bring it back" {
   tab = stop_the_draft_at_step_2()
   tab.click("Recipe")
-  match Rewrite.all[each(0..Rewrite.all.size)] {
+  match each(Rewrite.all) {
     :reworded => {
       tab.click("Edit step 1")
       tab.type("Words", "Find the beans")

@@ -1,8 +1,8 @@
 import json
-import test_tabs { BrowserTab, css, open_tab }
+import test_tabs { BrowserTab, css }
 import ./helpers {
-  choose, start_draft, take_every_hint, click_cell, drag_to, kitchen_in, open_draft, piece,
-  place_of, saved_in,
+  click_cell, drag_to, kitchen_in, open_draft, open_with_hints, piece, place_of, saved_in,
+  start_draft,
 }
 import ./rules/design { Design }
 import ./rules/helpers as layouts { beans_on_toast }
@@ -79,9 +79,7 @@ test "a spell of typing in the title is one edit, and is saved as it's typed" {
 }
 
 test "typing whose first key leaves the title as it was is still an edit of its own" {
-  tab = open_tab("/")
-  choose(tab, 7)
-  take_every_hint(tab)
+  tab = open_with_hints(7)
   start_draft(tab, "from Sunday Roast")
   tab.press_in(piece(:oven), "f")
   tab.focus("Title")

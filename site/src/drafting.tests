@@ -1,9 +1,9 @@
 import json
 import test_tabs { css, open_tab }
 import ./helpers {
-  add_step, delete_own, fit, open_draft, own_dinners_in, report_in, take_every_hint, choose,
-  cook_quickly, dinner_in, drag_to, fit_first_kitchen, kitchen_in, piece, place_of, saved_in,
-  start_draft,
+  add_step, choose, cook_in, cook_quickly, delete_own, dinner_in, drag_to, fit, fit_first_kitchen,
+  kitchen_in, open_draft, own_dinners_in, piece, place_of, report_in, saved_in, start_draft,
+  take_every_hint,
 }
 import ./rules/helpers as layouts { at, beans_on_toast }
 
@@ -14,7 +14,7 @@ test "a blank draft is 4 wide and 3 deep, with its doorway below column 2" {
   start_draft(tab, "blank")
   expect dinner_in(tab) == "Your draft" and kitchen_in(tab).is_empty()
   expect tab.count(css(".tile")) == 12 and tab.count(css("dialog")) == 0
-  expect tab.attribute(css("#cook"), "transform") == "translate(150 270)"
+  expect cook_in(tab) == (4, 2)
 }
 
 test "a draft starts with the player's kitchen, and neither its edits nor its dinner touch the original" {

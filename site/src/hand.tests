@@ -184,7 +184,7 @@ fn set_up(tab: BrowserTab, setting: Setting) {
 test "on any screen, whatever is showing, the kitchen keeps still while a unit is held" {
   set_time_limit(240s)
   (width, height) = each((360, 700), (375, 553), (740, 360), (850, 640))
-  setting = Setting.all[each(0..Setting.all.size)]
+  setting = each(Setting.all)
   tab = feast_on_a_phone(width: width, height: height)
   set_up(tab, setting)
 
@@ -208,7 +208,7 @@ test "on any screen, whatever is showing, the kitchen keeps still while a unit i
 // report has gone and the kitchen has grown.
 test "a tap that takes a report away leaves its own unit picked" {
   set_time_limit(120s)
-  unit = puzzles.feast.answer[each(3..8)]
+  unit = each(puzzles.feast.answer.filter(it => not puzzles.feast.fixed.has(it.kind)))
   tab = feast_on_a_phone()
   start_draft(tab, "from The Feast")
   tab.press_in(piece(:oven), "f")

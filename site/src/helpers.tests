@@ -1,6 +1,6 @@
 // What the page tests have in common.
 import json
-import test_tabs { BoundingBox, BrowserTab, css, open_blank_tab, wait }
+import test_tabs { BoundingBox, BrowserTab, css, open_blank_tab, open_tab, wait }
 import ./menu { Dish }
 import ./rules/design { Design }
 import ./rules/scene { Step }
@@ -32,6 +32,12 @@ pub fn save_of(dish: Dish, units: List<Unit>) -> Text {
   "\{\"latest\":{name},\"layouts\":[[{name},{json.encode(units)}]]}"
 }
 
+// JSON that's wrong wherever it's put in a save.
+pub fn kinds_of_junk() -> List<Text> {
+  too_deep = "[".repeat(200) + "]".repeat(200)
+  [`"gruel"`, "null", "1e999", `["souffle"]`, `{"x":1,"x":2}`, too_deep]
+}
+
 pub fn open_kitchen(dish: Dish, units: List<Unit>) -> BrowserTab { open_with(save_of(dish, units)) }
 
 pub fn piece(kind: Kind) -> Text { css("#unit-{kind.name}") }
@@ -41,8 +47,27 @@ pub fn place_of(tab: BrowserTab, kind: Kind) -> Text {
   tab.name_of(piece(kind)).cut_text(", ").1 else panic("the label has no place")
 }
 
+// The row and the column that the cook is standing on. It's none unless they're in a cell's middle.
+pub fn cook_in(tab: BrowserTab) -> (Int, Int)? {
+  (x, y) = drawn_at(tab, "#cook")
+  (row, column) = ((y / 60.0).floor().to_int_clamped(), (x / 60.0).floor().to_int_clamped())
+  if (x, y) == middle_of_cell(column, row) { (row, column) } else { none }
+}
+
+// Where something is in the picture, in centimetres across and down.
+pub fn drawn_at(tab: BrowserTab, selector: Str) -> (F64, F64) {
+  transform = tab.attribute(css(selector), "transform") else ""
+  numbers = transform.strip_prefix("translate(")?.strip_suffix(")") else ""
+  [some(x), some(y)] = numbers.split(' ').list().map(number => number.to_float())
+    else panic("{selector} has no place in the picture")
+  (x, y)
+}
+
+fn middle_of_cell(x: Int, y: Int) -> (F64, F64) { (F64(x) * 60.0 + 30.0, F64(y) * 60.0 + 30.0) }
+
 pub fn point_at_cell(tab: BrowserTab, x: Int, y: Int) {
-  tab.point_at(css(board), F64(x) * 60.0 + 30.0, F64(y) * 60.0 + 30.0)
+  (across, down) = middle_of_cell(x, y)
+  tab.point_at(css(board), across, down)
 }
 
 // Where a cell of the floor is on the screen.
@@ -81,6 +106,14 @@ pub fn skip_to_the_end(tab: BrowserTab) -> Text {
 
 pub fn report_in(tab: BrowserTab) -> Text { tab.texts(css(".report > :is(strong, p)")).join(" / ") }
 
+// How far each of the recipe's steps has got.
+pub fn ticks_in(tab: BrowserTab) -> List<Text> {
+  List.filled_by(
+    tab.count(css(".step")),
+    index => tab.attribute(css("#step-{index}"), "data-progress") else "",
+  )
+}
+
 // Serves the first dinner in the chef's 12 paces.
 pub fn fit_first_kitchen(tab: BrowserTab) {
   tab.press_in(piece(:cupboard), "enter")
@@ -95,6 +128,13 @@ pub fn choose(tab: BrowserTab, number: Int) {
 
 pub fn take_every_hint(tab: BrowserTab) {
   while tab.is_enabled("Hint") { tab.click("Hint") }
+}
+
+pub fn open_with_hints(number: Int) -> BrowserTab {
+  tab = open_tab("/")
+  choose(tab, number)
+  take_every_hint(tab)
+  tab
 }
 
 pub fn is_within(inner: BoundingBox, outer: BoundingBox) -> Bool {

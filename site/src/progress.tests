@@ -1,8 +1,8 @@
 import json
 import test_tabs { BrowserTab, css, open_tab, wait }
 import ./helpers {
-  choose, cook_quickly, dinner_in, fit_first_kitchen, kitchen_in, open_kitchen, open_with, piece,
-  place_of, save_of, saved_in, take_every_hint,
+  choose, cook_quickly, dinner_in, fit_first_kitchen, kinds_of_junk, kitchen_in, open_kitchen,
+  open_with, piece, place_of, save_of, saved_in, take_every_hint,
 }
 import ./rules/grid { Direction }
 import ./rules/helpers as layouts
@@ -187,7 +187,7 @@ fn open_part_way(browser: Str, undos: Int) -> BrowserTab {
 // The twin is in another browser, where nothing is missed.
 test "whatever a tab missed and does next, it keeps that save, and shows what a reload would" {
   set_time_limit(120s)
-  (news, deed) = (News.all[each(0..News.all.size)], Deed.all[each(0..Deed.all.size)])
+  (news, deed) = (each(News.all), each(Deed.all))
   undos = if deed == :hint { 2 } else { 1 }
   (tab, twin) = (open_part_way("tab", undos), open_part_way("twin", undos))
   miss(tab, news)
@@ -304,9 +304,8 @@ fn weak_spots() -> List<(Text, Text, Loss)> {
 
 test "whatever is put in place of any part of a save, it costs only the entry that it's in" {
   set_time_limit(120s)
-  (piece_of_text, damaged, loss) = weak_spots()[each(0..12)]
-  too_deep = "[".repeat(200) + "]".repeat(200)
-  junk = [`"gruel"`, "null", "1e999", `["souffle"]`, `{"x":1,"x":2}`, too_deep[..]][each(0..6)]
+  (piece_of_text, damaged, loss) = each(weak_spots())
+  junk = each(kinds_of_junk())
   var kept = sound_save()
   tab = open_with(json.encode(kept).replace(piece_of_text, damaged.replace("?", junk)))
   expect dinner_in(tab) == if loss == :latest { "Midnight Toast" } else { "Pancakes" }
@@ -344,7 +343,7 @@ test "text that can't be read at all is set aside" {
 
 test "a wide unit that was saved at the limit of the coordinates goes back to the tray" {
   (x, y) = (each(-1000, 3, 1000), each(-1000, 1000))
-  tab = open_kitchen(:cake, [layouts.at(:larder, x, y, facing: Direction.all[each(0..4)])])
+  tab = open_kitchen(:cake, [layouts.at(:larder, x, y, facing: each(Direction.all))])
   expect place_of(tab, :larder) == "in the delivery"
 }
 

@@ -161,7 +161,7 @@ fn draft_for(report: Report, width: Span, depth: Span) -> Design {
 test "in any room, on any screen and under any report, a cell is at least 20 pixels" {
   set_time_limit(240s)
   (width, depth) = each((3, 3), (3, 7), (7, 3), (7, 7))
-  report = Report.all[each(0..Report.all.size)]
+  report = each(Report.all)
   draft = draft_for(report, width, depth)
   tab = open_phone(save_of_draft(draft))
   tab.click("Recipe")

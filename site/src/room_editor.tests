@@ -1,5 +1,7 @@
 import test_tabs { css, open_blank_tab, open_tab }
-import ./helpers { choose, click_cell, drag_to, kitchen_in, open_draft, place_of, start_draft }
+import ./helpers {
+  choose, click_cell, cook_in, drag_to, kitchen_in, open_draft, place_of, start_draft,
+}
 import ./rules/helpers as layouts { beans_on_toast }
 
 with test_tabs
@@ -19,7 +21,7 @@ test "a cell is made wall, and the doorway moved, by pointer, touch or keys" {
   }
 
   expect tab.name_of(css("#cell-2-1")) == "Row 1, column 2, wall" and tab.count(css(".tile")) == 11
-  expect tab.attribute(css("#cook"), "transform") == "translate(90 30)"
+  expect cook_in(tab) == (0, 1)
   tab.click("Row 1, column 2, wall")
   expect tab.count(css(".tile")) == 12
 }

@@ -1,4 +1,5 @@
-import ./rules/helpers { at, beans_on_toast }
+import ./helpers { kinds_of_junk }
+import ./rules/helpers as layouts { at, beans_on_toast }
 
 fn titled(title: Str) -> Design { Design { ..beans_on_toast(), title } }
 
@@ -54,9 +55,8 @@ test "junk in the draft, or in a dinner, its kitchen or its score, costs only th
     (layout, layout.replace(`"fridge"`, "?"), :kitchen),
     (":22", ":?", :score),
   ]
-  too_deep = "[".repeat(200) + "]".repeat(200)
   for (piece, damaged, loss) in spots {
-    for junk in [`"gruel"`, "null", "1e999", `["souffle"]`, `{"x":1,"x":2}`, too_deep[..]] {
+    for junk in kinds_of_junk() {
       saved = read_save(text.replace(piece, damaged.replace("?", junk)))
       expect saved == without(loss)
       expect saved?.to_open()

@@ -1,13 +1,10 @@
 import test_tabs { BrowserTab, becomes_true, css, open_tab, wait }
 import ./helpers {
-  cook_quickly, drag_to, fit_first_kitchen, pick_up, piece, place_of, point_at_cell,
+  cook_in, cook_quickly, drag_to, drawn_at, fit_first_kitchen, pick_up, piece, place_of,
+  point_at_cell, ticks_in,
 }
 
 with test_tabs
-
-fn progress(tab: BrowserTab) -> List<Text> {
-  [1, 2].map(n => tab.attribute(css("li:nth-child({n}) .step"), "data-progress") else "")
-}
 
 test "each failure names the earliest blocked step, until dinner is served" {
   tab = open_tab("/")
@@ -18,13 +15,13 @@ test "each failure names the earliest blocked step, until dinner is served" {
   tab.press_in(piece(:cupboard), "f")
   expect cook_quickly(tab)
     == "Stopped at step 2: Butter it to the edges / The fridge door hits the wall."
-  expect progress(tab) == ["done", "blocked"]
+  expect ticks_in(tab) == ["done", "blocked"]
   expect tab.count(css(".blamed")) == 1 and tab.count(css("#unit-fridge.blamed")) == 1
   expect not tab.is_visible("Next dinner")
   tab.press_in(piece(:fridge), "f")
   expect cook_quickly(tab)
     == "Dinner is served, in 12 paces! / That's as brisk as the chef's own kitchen, and earns a star."
-  expect progress(tab) == ["done", "done"]
+  expect ticks_in(tab) == ["done", "done"]
   tab.click("Next dinner")
   expect tab.texts(css("h2")) == ["Cheese Soufflé"] and tab.count(css(".report")) == 0
   expect tab.is_disabled("Undo")
@@ -52,10 +49,10 @@ test "dinner is acted out step by step, and ends with the door against the wall"
   tab.press("f")
   tab.click("Cook")
   wait(1s)
-  expect progress(tab) == ["doing", "to_do"] and tab.count(css(".report")) == 0
+  expect ticks_in(tab) == ["doing", "to_do"] and tab.count(css(".report")) == 0
   expect becomes_true(10s, () => tab.is_visible(css(".report")))
-  expect tab.attribute(css("#cook"), "transform") == "translate(210 150)"
-  expect tab.attribute(css("#impact"), "transform") == "translate(59.5 179.5)"
+  expect cook_in(tab) == (2, 3)
+  expect drawn_at(tab, "#impact") == (59.5, 179.5)
   expect (tab.attribute(css("#unit-fridge .leaf"), "transform") else "").starts_with("rotate(90.")
   expect tab.attribute(css("#unit-cupboard .leaf"), "transform") == "rotate(0)"
 }
@@ -68,8 +65,8 @@ test "changing the kitchen calls off a dinner, whether or not it has ended" {
   tab.click("Undo")
   wait(15s)
   expect tab.count(css(".report")) == 0 and tab.is_visible("Cook")
-  expect progress(tab) == ["to_do", "to_do"]
-  expect tab.attribute(css("#cook"), "transform") == "translate(210 270)"
+  expect ticks_in(tab) == ["to_do", "to_do"]
+  expect cook_in(tab) == (4, 3)
 }
 
 test "cooking by the keyboard leaves the focused unit ready to be flipped" {

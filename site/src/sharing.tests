@@ -2,8 +2,8 @@ import codec
 import json
 import test_tabs { BrowserTab, css, open_tab }
 import ./helpers {
-  choose, cook_quickly, dinner_in, fit, kitchen_in, move_step_down, open_draft, own_dinners_in,
-  delete_own, start_draft, take_every_hint,
+  choose, cook_quickly, delete_own, dinner_in, fit, kitchen_in, move_step_down, open_draft,
+  open_with_hints, own_dinners_in, start_draft,
 }
 import ./rules/helpers as layouts { at, beans_on_toast }
 
@@ -48,9 +48,7 @@ test "a friend plays a linked dinner, and its link later opens it with their pro
 
 test "a reordered Sunday Roast is sent under an awkward title, and the original is as it was" {
   title = `Rôti & "pud" #2 <b>100%</b> 🍗`
-  tab = open_tab("/")
-  choose(tab, 7)
-  take_every_hint(tab)
+  tab = open_with_hints(7)
   start_draft(tab, "from Sunday Roast")
   tab.click("back door")
   expect tab.is_visible("The back door can't be removed while step 3 uses it.")
@@ -113,7 +111,7 @@ fn bad_codes() -> List<Text> {
 
 test "a link that's cut off, or holds what Finish would refuse, says so and changes nothing" {
   refusal = "That link doesn't hold a dinner that can be served."
-  address = "/#dinner={bad_codes()[each(0..7)]}"
+  address = "/#dinner={each(bad_codes())}"
   first = open_tab("/#dinner={code_of(beans_on_toast())}")
   start_draft(first, "blank")
   choose(first, 3)

@@ -1,6 +1,6 @@
 // What the page says of a failed dinner, and which units it outlines.
 import test_tabs { BoundingBox, BrowserTab, css, wait }
-import ./helpers { cook_quickly, open_kitchen }
+import ./helpers { cook_in, cook_quickly, drawn_at, open_kitchen }
 import ./menu { Dish }
 import ./rules/helpers as layouts { at }
 import ./rules/unit { Kind, Unit }
@@ -61,8 +61,6 @@ test "all that a step lacks is named and outlined, and nothing that's only neede
   expect outlined(tab) == [Kind.fridge, :cupboard, :worktop]
 }
 
-fn place_drawn(tab: BrowserTab, id: Str) -> Text? { tab.attribute(css("#{id}"), "transform") }
-
 test "a station that faces a pillar blames only the wall, though units have cut it off" {
   tab = open_kitchen(:alaska, [
     at(:worktop, 3, 3, facing: :west),
@@ -75,8 +73,8 @@ test "a station that faces a pillar blames only the wall, though units have cut 
   expect outlined(tab).is_empty()
 
   // The cook is still in the doorway, and the bump is on the pillar's east face.
-  expect place_drawn(tab, "cook") == "translate(270 330)"
-  expect place_drawn(tab, "impact") == "translate(180 210)"
+  expect cook_in(tab) == (5, 4)
+  expect drawn_at(tab, "#impact") == (180.0, 210.0)
 }
 
 test "one unit that plugs the aisle is blamed, and not two that the cook might go through instead" {
@@ -86,8 +84,8 @@ test "one unit that plugs the aisle is blamed, and not two that the cook might g
   expect outlined(tab) == [Kind.hob]
 
   // The cook has come one pace in from the doorway, and the bump is on the hob's east side.
-  expect place_drawn(tab, "cook") == "translate(330 270)"
-  expect place_drawn(tab, "impact") == "translate(297 270)"
+  expect cook_in(tab) == (4, 5)
+  expect drawn_at(tab, "#impact") == (297.0, 270.0)
 }
 
 test "a station that's in the way of its own front is called itself" {

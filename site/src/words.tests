@@ -156,7 +156,7 @@ fn expect_bumps(sentences: [Text], bumps: [Bump]) {
 }
 
 test "each near miss of each dinner is told in full" {
-  puzzle = Dish.all[each(0..Dish.all.size)].puzzle()
+  puzzle = each(Dish.all).puzzle()
   for kitchen in near_misses(puzzle) {
     failure = cook(kitchen, puzzle.steps).failure else continue
     step = puzzle.steps[failure.step]

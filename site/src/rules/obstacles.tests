@@ -116,7 +116,7 @@ fn expect_fair_blame(puzzle: Puzzle, kitchen: Kitchen) {
 }
 
 test "in each near miss, taking away what's named clears a way, and taking fewer things doesn't" {
-  puzzle = Dish.all[each(0..Dish.all.size)].puzzle()
+  puzzle = each(Dish.all).puzzle()
   for kitchen in near_misses(puzzle) { expect_fair_blame(puzzle, kitchen) }
 }
 

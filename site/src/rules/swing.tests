@@ -71,7 +71,7 @@ fn any_door() -> Unit {
   Unit {
     kind: each(Kind.oven, Kind.larder, Kind.drawers),
     corner: middle,
-    facing: Direction.all[each(0..4)],
+    facing: each(Direction.all),
     hinge: each(Side.left, Side.right),
   }
 }
@@ -116,18 +116,14 @@ fn passes_over(unit: Unit, point: (F64, F64)) -> Bool {
 
 // Doors that come to rest along one line touch, though their arcs only share an edge.
 test "however two units stand, their doors clash just when real ones would" {
-  unit = Unit {
-    kind: each(Kind.oven, :larder, :drawers),
-    corner: middle,
-    hinge: Side.all[each(0..2)],
-  }
+  unit = Unit { kind: each(Kind.oven, :larder, :drawers), corner: middle, hinge: each(Side.all) }
 
   door = swing_of(unit) else panic("it has no door")
   openings = List.filled_by(20, i => (F64(i) + 0.5) / 20.0)
     + if unit.kind.door == :hinged { [1.0] } else { [] }
   passed = openings.flat_map(openness => door_points(unit, openness))
 
-  (kind, facing) = (each(Kind.oven, :larder, :drawers), Direction.all[each(0..4)])
+  (kind, facing) = (each(Kind.oven, :larder, :drawers), each(Direction.all))
   for hinge in Side.all {
     for x in -2..=10 {
       for y in -2..=10 {

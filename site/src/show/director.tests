@@ -100,7 +100,7 @@ test "the cook walks up to a wall that they'd have to reach from, or stays put i
     ([at(:cat, 2, 2), at(:oven, 3, 3)], [], (4, 3)),
     ([at(:cat, 2, 2), at(:oven, 2, 3)], [], (4, 3)),
   ]
-  (blockers, track, wall) = cases[each(0..4)]
+  (blockers, track, wall) = each(cases)
   kitchen = fitted(niche, [at(:hob, 1, 1), at(:drawers, 4, 1)] + blockers)
   steps = [Step { words: "", station: :hob, open: [:drawers] }]
   dinner = cook(kitchen, steps)
@@ -145,7 +145,7 @@ fn planned_track(kitchen: Kitchen, dinner: Dinner) -> List<Cell> {
 }
 
 test "the film of each near miss follows the cook's route, and ends on something that's blamed" {
-  puzzle = Dish.all[each(0..Dish.all.size)].puzzle()
+  puzzle = each(Dish.all).puzzle()
   for kitchen in near_misses(puzzle) {
     dinner = cook(kitchen, puzzle.steps)
     reel = film_of(kitchen, puzzle.steps, dinner)
@@ -168,7 +168,7 @@ test "the film of each near miss follows the cook's route, and ends on something
 }
 
 test "carrying on in a near miss shows the rest of the whole film, and nothing that comes before" {
-  puzzle = Dish.all[each(0..Dish.all.size)].puzzle()
+  puzzle = each(Dish.all).puzzle()
   for kitchen in near_misses(puzzle) {
     whole = film_of(kitchen, puzzle.steps, cook(kitchen, puzzle.steps))
     for asked in 1..puzzle.steps.size {
