@@ -1,5 +1,5 @@
 import test_tabs { css, open_tab, role }
-import ./helpers { choose, cook_quickly, piece, place_of, take_every_hint }
+import ./helpers { cook_quickly, piece, place_of, take_every_hint }
 
 with test_tabs
 
@@ -34,16 +34,6 @@ test "the help opens and closes, and its keys don't reach the kitchen" {
   expect tab.has_text(role(:dialog), "Flip the hinge")
   for key in ["f", "escape"] { tab.press(key) }
   expect tab.count(role(:dialog)) == 0 and place_of(tab, :cupboard).ends_with("hinge on the left")
-}
-
-test "the largest kitchen fits a phone, with its Cook button on the screen" {
-  tab = open_tab("/")
-  tab.resize(360, 700)
-  choose(tab, 10)
-  expect not tab.overflows_horizontally(css("html"))
-  button = tab.bounding_box("Cook")
-  expect button.y + button.height <= 700.0
-    and not button.overlaps(tab.bounding_box(css(".toolbar")))
 }
 
 test "a drop lands under the pointer whatever the window's shape" {

@@ -1,9 +1,9 @@
 // Carrying on from the step that went wrong.
 import test_tabs { BoundingBox, BrowserTab, becomes_true, css, open_tab, wait }
 import ./helpers {
-  add_step, choose, cook_in, cook_quickly, expect_steps_beside_their_arcs, fit, is_within,
-  move_step_down, open_draft, open_with_hints, own_dinners_in, piece, report_in, skip_to_the_end,
-  start_draft, take_every_hint, ticks_in,
+  Screen, add_step, choose, cook_in, cook_quickly, expect_steps_beside_their_arcs, fit, is_within,
+  move_step_down, open_draft, open_with_hints, own_dinners_in, phone_and_narrow_window, piece,
+  report_in, skip_to_the_end, start_draft, take_every_hint, ticks_in,
 }
 import ./menu { Dish }
 import ./rules/link { code_of }
@@ -23,8 +23,8 @@ fn offer_in(tab: BrowserTab) -> Text? { tab.texts(css(".carry-on")).first() }
 
 fn flip(tab: BrowserTab, kind: Kind) { tab.press_in(piece(kind), "f") }
 
-fn stop_the_feast_at_step_3() -> BrowserTab {
-  tab = open_with_hints(10)
+fn stop_the_feast_at_step_3(screen: Screen? = none) -> BrowserTab {
+  tab = open_with_hints(10, screen: screen)
   flip(tab, :oven)
   expect cook_quickly(tab) == oven_hits_cook and offer_in(tab) == from_3
   tab
@@ -274,8 +274,7 @@ fn expect_in_one_row(tab: BrowserTab, labels: [Str]) {
 
 test "on a phone, a draft of Sunday Roast is carried on beside Cook and Finish, and scores nothing" {
   set_time_limit(120s)
-  tab = open_with_hints(7)
-  tab.resize(360, 700)
+  tab = open_with_hints(7, screen: each(phone_and_narrow_window))
   start_draft(tab, "from Sunday Roast")
   flip(tab, :back_door)
   expect cook_quickly(tab).starts_with("Stopped at step 3")
@@ -300,8 +299,7 @@ test "on a phone, a draft of Sunday Roast is carried on beside Cook and Finish, 
 
 // The button is disabled while the dinner that it began is acted out, and so can't keep the focus.
 test "the keys still work after the offer has been pressed" {
-  tab = stop_the_feast_at_step_3()
-  tab.resize(360, 700)
+  tab = stop_the_feast_at_step_3(screen: each(phone_and_narrow_window))
   expect_in_one_row(tab, ["Cook again", from_3])
   tab.press_in(from_3, "enter")
   wait(100ms)

@@ -1,7 +1,7 @@
 import test_tabs { BoundingBox, BrowserTab, becomes_true, css, open_tab, wait }
 import ./helpers {
-  board, choose, click_cell, drag_to, open_phone, pick_up, piece, place_of, point_at_cell,
-  report_in, save_of, start_draft, take_every_hint, tile_at,
+  Screen, board, choose, click_cell, drag_to, open_kitchen, phone, pick_up, piece, place_of,
+  point_at_cell, report_in, start_draft, take_every_hint, tile_at,
 }
 
 import ./puzzles
@@ -114,8 +114,8 @@ fn slide(tab: BrowserTab, point: Point) {
   tab.finger_move(css(".verdict-buttons"), point.x - box.x, point.y - box.y)
 }
 
-fn feast_on_a_phone(width: Int = 360, height: Int = 700) -> BrowserTab {
-  tab = open_phone(save_of(:feast, []), width: width, height: height)
+fn feast_on(screen: Screen) -> BrowserTab {
+  tab = open_kitchen(:feast, [], screen: screen)
   tab.set_reduced_motion(true)
   take_every_hint(tab)
   tab
@@ -128,7 +128,7 @@ fn cook_at_once(tab: BrowserTab) -> Text {
 }
 
 test "on a phone, drawers that are slid to the right under a report stay in their row" {
-  tab = feast_on_a_phone()
+  tab = feast_on(phone)
   is_spoilt = each(true, false)
   if is_spoilt { tab.press_in(piece(:larder), "f") }
   heading = if is_spoilt { "Stopped at step" } else { "Dinner is served, in 44 paces!" }
@@ -141,7 +141,7 @@ test "on a phone, drawers that are slid to the right under a report stay in thei
 }
 
 test "on a phone, a tap that wobbles under a report leaves the drawers where they are" {
-  tab = feast_on_a_phone()
+  tab = feast_on(phone)
   start_draft(tab, "from The Feast")
   tab.press_in(piece(:oven), "f")
   tab.click("Recipe")
@@ -185,7 +185,7 @@ test "on any screen, whatever is showing, the kitchen keeps still while a unit i
   set_time_limit(240s)
   (width, height) = each((360, 700), (375, 553), (740, 360), (850, 640))
   setting = each(Setting.all)
-  tab = feast_on_a_phone(width: width, height: height)
+  tab = feast_on(Screen { ..phone, width, height })
   set_up(tab, setting)
 
   // A page that's scrolled to its foot is pulled down if it gets shorter.
@@ -209,7 +209,7 @@ test "on any screen, whatever is showing, the kitchen keeps still while a unit i
 test "a tap that takes a report away leaves its own unit picked" {
   set_time_limit(120s)
   unit = each(puzzles.feast.answer.filter(it => not puzzles.feast.fixed.has(it.kind)))
-  tab = feast_on_a_phone()
+  tab = feast_on(phone)
   start_draft(tab, "from The Feast")
   tab.press_in(piece(:oven), "f")
   tab.click("Recipe")

@@ -1,6 +1,6 @@
 // What the page tests have in common.
 import json
-import test_tabs { BoundingBox, BrowserTab, css, open_blank_tab, open_tab, wait }
+import test_tabs { BoundingBox, BrowserTab, css, open_blank_tab, wait }
 import ./menu { Dish }
 import ./rules/design { Design }
 import ./rules/scene { Step }
@@ -9,19 +9,21 @@ import ./save { Saved }
 
 pub const board = "#board"
 
-// Opens the page with this in the browser's storage.
-pub fn open_with(saved: Str) -> BrowserTab {
-  tab = open_blank_tab()
-  tab.store(:local, "every-door", saved)
-  tab.visit("/")
-  tab
-}
+pub data Screen { width: Int, height: Int, has_touch: Bool }
 
-// The same, on a touch screen.
-pub fn open_phone(saved: Str, width: Int = 360, height: Int = 700) -> BrowserTab {
+pub const phone = Screen { width: 360, height: 700, has_touch: true }
+
+// A narrow window has a phone's layout, but Stet's look sizes controls differently for a mouse.
+pub const phone_and_narrow_window: List<Screen> = [phone, Screen { ..phone, has_touch: false }]
+
+// Opens the page with this in the browser's storage.
+pub fn open_with(saved: Str?, screen: Screen? = none) -> BrowserTab {
   tab = open_blank_tab()
-  tab.add_touch_screen()
-  tab.resize(width, height)
+  if screen is some(chosen) {
+    if chosen.has_touch { tab.add_touch_screen() }
+    tab.resize(chosen.width, chosen.height)
+  }
+
   tab.store(:local, "every-door", saved)
   tab.visit("/")
   tab
@@ -38,7 +40,9 @@ pub fn kinds_of_junk() -> List<Text> {
   [`"gruel"`, "null", "1e999", `["souffle"]`, `{"x":1,"x":2}`, too_deep]
 }
 
-pub fn open_kitchen(dish: Dish, units: List<Unit>) -> BrowserTab { open_with(save_of(dish, units)) }
+pub fn open_kitchen(dish: Dish, units: List<Unit>, screen: Screen? = none) -> BrowserTab {
+  open_with(save_of(dish, units), screen: screen)
+}
 
 pub fn piece(kind: Kind) -> Text { css("#unit-{kind.name}") }
 
@@ -130,8 +134,8 @@ pub fn take_every_hint(tab: BrowserTab) {
   while tab.is_enabled("Hint") { tab.click("Hint") }
 }
 
-pub fn open_with_hints(number: Int) -> BrowserTab {
-  tab = open_tab("/")
+pub fn open_with_hints(number: Int, screen: Screen? = none) -> BrowserTab {
+  tab = open_with(none, screen: screen)
   choose(tab, number)
   take_every_hint(tab)
   tab
@@ -167,9 +171,9 @@ pub fn start_draft(tab: BrowserTab, from: Str) {
   for label in ["Menu", "Design a dinner", "Start {from}"[..]] { tab.click(label) }
 }
 
-pub fn save_of_draft(draft: Design) -> Text { json.encode(Saved { latest_design: :draft, draft }) }
-
-pub fn open_draft(draft: Design) -> BrowserTab { open_with(save_of_draft(draft)) }
+pub fn open_draft(draft: Design, screen: Screen? = none) -> BrowserTab {
+  open_with(json.encode(Saved { latest_design: :draft, draft }), screen: screen)
+}
 
 pub fn saved_in(tab: BrowserTab) -> Saved {
   json.decode<Saved>(tab.stored(:local, "every-door") else "\{}")

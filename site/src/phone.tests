@@ -1,19 +1,32 @@
+// The layout on a phone, where the kitchen, a step, the report and the buttons share one screen.
 import test_tabs { BoundingBox, BrowserTab, css }
 import ./helpers {
-  cook_quickly, expect_steps_beside_their_arcs, open_kitchen, piece, drag_to, open_draft, place_of,
-  skip_to_the_end, take_every_hint, open_phone, save_of_draft, is_within,
+  Screen, choose, cook_quickly, drag_to, expect_steps_beside_their_arcs, is_within, open_draft,
+  open_kitchen, open_with, phone, phone_and_narrow_window, piece, place_of, skip_to_the_end,
+  take_every_hint,
 }
+import ./menu { Dish }
 import ./rules/design { Design }
 import ./rules/floor_plan { Span }
 import ./rules/grid { Cell }
 import ./rules/helpers as layouts { at }
+import ./rules/scene { Step }
+import ./rules/unit { Kind }
 
 with test_tabs
 
+test "the largest kitchen fits a phone, with its Cook button on the screen" {
+  tab = open_with(none, screen: each(phone_and_narrow_window))
+  choose(tab, 10)
+  expect not tab.overflows_horizontally(css("html"))
+  button = tab.bounding_box("Cook")
+  expect button.y + button.height <= 700.0
+    and not button.overlaps(tab.bounding_box(css(".toolbar")))
+}
+
 test "on a phone, any step of The Feast is read with its arcs in view, even under a report" {
   feast = Dish.feast.puzzle()
-  tab = open_kitchen(:feast, feast.answer)
-  tab.resize(360, 700)
+  tab = open_kitchen(:feast, feast.answer, screen: each(phone_and_narrow_window))
   expect_steps_beside_their_arcs(tab, feast.steps)
   tab.press_in(piece(:oven), "f")
   expect cook_quickly(tab).starts_with("Stopped")
@@ -51,8 +64,7 @@ test "on a phone, any step of the largest draft is read beside the offer, and un
   largest = largest_draft()
   last = Step { ..largest.steps[5], open: largest.doors() }
   draft = largest.with_steps(largest.steps[..5] + [last]).with_fitted(at(:dishwasher, 6, 7))
-  tab = open_draft(draft)
-  tab.resize(360, 700)
+  tab = open_draft(draft, screen: each(phone_and_narrow_window))
   tab.click("Recipe")
   expect cook_quickly(tab).starts_with("Stopped at step 6")
   expect_steps_beside_their_arcs(tab, draft.steps)
@@ -67,9 +79,8 @@ test "on a phone, any step of the largest draft is read beside the offer, and un
 
 test "the largest dinner's whole delivery can be picked up, and a phone shows each of its steps" {
   set_time_limit(120s)
-  tab = open_draft(largest_draft())
-  (width, height) = each((1280, 800), (360, 700))
-  tab.resize(width, height)
+  screen = each([Screen { width: 1280, height: 800, has_touch: false }] + phone_and_narrow_window)
+  tab = open_draft(largest_draft(), screen: screen)
   tab.set_reduced_motion(true)
   tab.click("Finish")
   for kind in largest_draft().puzzle().delivered() {
@@ -80,7 +91,7 @@ test "the largest dinner's whole delivery can be picked up, and a phone shows ea
   }
 
   take_every_hint(tab)
-  if width == 360 { expect_steps_beside_their_arcs(tab, largest_draft().steps) }
+  if screen.width == phone.width { expect_steps_beside_their_arcs(tab, largest_draft().steps) }
 }
 
 // Its second step opens all eight doors, and most of them hit something.
@@ -136,7 +147,7 @@ test "on a phone, a long report leaves cells of 20 pixels, and all eight doors o
   (width, height) = each((360, 700), (375, 553))
   span = each(5, 7)
   draft = crowded_draft().resized(span, span)
-  tab = open_phone(save_of_draft(draft), width: width, height: height)
+  tab = open_draft(draft, screen: Screen { ..phone, width, height })
   tab.click("Recipe")
   expect cook_quickly(tab).starts_with("Stopped at step 2: Serve everything, now")
   expect_cells_of_20_pixels(tab)
@@ -163,7 +174,7 @@ test "in any room, on any screen and under any report, a cell is at least 20 pix
   (width, depth) = each((3, 3), (3, 7), (7, 3), (7, 7))
   report = each(Report.all)
   draft = draft_for(report, width, depth)
-  tab = open_phone(save_of_draft(draft))
+  tab = open_draft(draft, screen: phone)
   tab.click("Recipe")
   if report == :objection { tab.click("Finish") } else { _ = cook_quickly(tab) }
   expect tab.count(css(".report.served")) == if report == :served { 1 } else { 0 }
