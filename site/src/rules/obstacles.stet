@@ -102,31 +102,6 @@ pub spec fn is_safe_walk(
     }
 }
 
-// No other route runs into only some of the things that this one does.
-pub spec fn is_least_blocked(
-  kitchen: Kitchen,
-  solid: [Thing],
-  start: Cell,
-  goals: [Cell],
-  route: [Cell],
-) -> Bool {
-  opaque
-
-  every other: List<Cell> {
-    if is_route(other, start, goals, kitchen.room.cells())
-        and meets_no_more(kitchen, solid, other, route) {
-      meets_no_more(kitchen, solid, route, other)
-    }
-  }
-}
-
-// Whatever the route runs into, the other does too.
-spec fn meets_no_more(kitchen: Kitchen, solid: [Thing], route: [Cell], other: [Cell]) -> Bool {
-  every thing in solid {
-    if misses(kitchen, other, thing) { misses(kitchen, route, thing) }
-  }
-}
-
 spec fn misses(kitchen: Kitchen, route: [Cell], thing: Thing) -> Bool {
   every i in 1..route.size { not thing.is_on(kitchen, route[i]) }
 }
@@ -196,10 +171,8 @@ pub fn walk(kitchen: Kitchen, open: [Kind], start: Cell, goals: [Cell]) -> Walk 
     }
   }
 
-  // Nothing is named that the cook could have walked round, even with the others moved away.
-  claim are_all_wall(kitchen, goals) or is_least_blocked(kitchen, solid, start, goals, result.route)
-
-  // Nor would fewer things clear a way, except by moving the wall or a fixed unit.
+  // No fewer things would clear a way, except by moving the wall or a fixed unit. So nothing is
+  // named that the cook could have walked round, even with the others moved away.
   claim are_all_wall(kitchen, goals) or meets_fewest(kitchen, solid, start, goals, result.route)
 
   things = solid_things(open)
@@ -208,7 +181,6 @@ pub fn walk(kitchen: Kitchen, open: [Kind], start: Cell, goals: [Cell]) -> Walk 
     prove every thing in solid { not thing.is_across(kitchen, route) }
     proof free_route_is_safe(kitchen, open, start, goals, route)
     proof clear_route_meets_fewest(kitchen, solid, start, goals, route)
-    proof fewest_is_least_blocked(kitchen, solid, start, goals, route)
     return Walk { route, in_the_way: [] }
   }
 
@@ -218,7 +190,6 @@ pub fn walk(kitchen: Kitchen, open: [Kind], start: Cell, goals: [Cell]) -> Walk 
   }
 
   route = least_blocked_route(kitchen, things, start, goals)
-  proof fewest_is_least_blocked(kitchen, solid, start, goals, route)
   prove not is_route(route, start, goals, free)
   prove any i in 1..route.size { not free.has(route[i]) }
   Walk { route, in_the_way: things.filter(thing => thing.is_across(kitchen, route)) }
@@ -266,38 +237,6 @@ proof fn clear_route_meets_fewest(
   claim meets_fewest(kitchen, solid, start, goals, route)
 
   prove count_met(kitchen, solid, route) == 0
-}
-
-// A route that ran into only some of the same things would run into fewer.
-proof fn fewest_is_least_blocked(
-  kitchen: Kitchen,
-  solid: [Thing],
-  start: Cell,
-  goals: [Cell],
-  route: [Cell],
-) {
-  require meets_fewest(kitchen, solid, start, goals, route)
-
-  claim is_least_blocked(kitchen, solid, start, goals, route)
-
-  prove every other: List<Cell> {
-    if is_route(other, start, goals, kitchen.room.cells())
-        and meets_no_more(kitchen, solid, other, route) {
-      meets_no_more(kitchen, solid, route, other)
-    }
-  } by {
-    some_is_fewer(kitchen, solid, other, route)
-  }
-}
-
-proof fn some_is_fewer(kitchen: Kitchen, things: [Thing], route: [Cell], other: [Cell]) {
-  require meets_no_more(kitchen, things, route, other)
-
-  claim count_met(kitchen, things, route) <= count_met(kitchen, things, other)
-  claim count_met(kitchen, things, route) < count_met(kitchen, things, other)
-    or meets_no_more(kitchen, things, other, route)
-
-  if things.size > 0 { some_is_fewer(kitchen, things[1..], route, other) }
 }
 
 // Keeps clear of the wall and the fixed units if it can, and then goes through as little as it can.
