@@ -1,7 +1,8 @@
 // Puts units, steps and trouble into English.
+import ./rules/bumping { Bump }
 import ./rules/grid { Cell }
-import ./rules/obstacles { Bump, Thing }
 import ./rules/scene { Step, Trouble }
+import ./rules/thing { Thing }
 import ./rules/unit { Kind, Unit }
 
 pub fn capitalized(text: Str) -> Text { text[..1].upper_ascii() + text[1..] }

@@ -2,7 +2,7 @@ import ./menu { Dish }
 import ./rules/dinner { cook }
 import ./rules/grid { Cell }
 import ./rules/helpers { at, fitted, near_misses }
-import ./rules/obstacles { Walk }
+import ./rules/walking { Walk }
 
 const plan = """
   #######

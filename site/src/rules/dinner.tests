@@ -1,5 +1,5 @@
 import ./helpers { at, fitted }
-import ./obstacles { Thing }
+import ./thing { Thing }
 import ./unit { Kind, Unit }
 
 const plan = """

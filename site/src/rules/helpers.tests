@@ -18,6 +18,16 @@ pub fn fitted(plan: Str, units: [Unit], fixed: [Kind] = []) -> Kitchen {
   kitchen
 }
 
+pub const galley = """
+  ######
+  #....#
+  #....#
+  #....#
+  #@####
+  """
+
+pub const galley_doorway = Cell { x: 1, y: 4 }
+
 // Every kitchen that a player can make from the chef's by moving, turning, flipping or sending back
 // one unit. Most get some way into the recipe, and between them they meet every kind of trouble.
 pub fn near_misses(puzzle: Puzzle) -> List<Kitchen> {

@@ -1,14 +1,14 @@
 // One step of a recipe. The cook walks to a station with every door shut, the step's doors swing
 // open together, and the cook goes to each of them and back. Then they shut again.
 import json { Json }
+import ./bumping { Bump, bumps }
 import ./grid { Cell }
 import ./kitchen { Kitchen }
-import ./obstacles {
-  Bump, Thing, Walk, bumps, door_of, free_cells, is_safe_walk, solid_things, walk,
-}
 import ./route { can_reach }
 import ./swing { swing_of }
+import ./thing { Thing, door_of, solid_things }
 import ./unit { Kind }
+import ./walking { Walk, free_cells, is_safe_walk, walk }
 
 pub data Step { words: Text, station: Kind, open: List<Kind> }
 pub Step is Json

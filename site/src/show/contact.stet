@@ -1,8 +1,9 @@
 // Works out where swinging doors first touch something, so that the picture can stop just there.
 import ../picture/layout { Point, middle_of }
+import ../rules/bumping { Bump }
 import ../rules/kitchen { Kitchen }
-import ../rules/obstacles { Bump, Thing, door_of }
 import ../rules/swing { Spot, Swing, cell_size, spot_in }
+import ../rules/thing { Thing, door_of }
 import ../rules/unit { Kind }
 
 const cook_radius = 19.0

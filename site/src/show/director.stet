@@ -1,12 +1,14 @@
 // Turns a dinner that has been worked out into a film of it, which ends at the first bump.
 import ../picture/layout { Point, centre_of, degrees_for, degrees_inward, middle_of }
+import ../rules/bumping { Bump }
 import ../rules/dinner { Dinner }
 import ../rules/grid { Cell, opposite }
 import ../rules/kitchen { Kitchen }
-import ../rules/obstacles { Bump, Thing, Walk }
 import ../rules/room { Room }
 import ../rules/scene { Scene, Step }
+import ../rules/thing { Thing }
 import ../rules/unit { Kind }
+import ../rules/walking { Walk }
 import ./contact { first_contact }
 import ./film { Film, Frame }
 

@@ -3,8 +3,8 @@ import ../picture/layout { cell_at }
 import ../rules/dinner { cook, cook_from }
 import ../rules/grid { Direction }
 import ../rules/helpers { at, fitted, near_misses }
-import ../rules/obstacles { door_of }
 import ../rules/swing { Spot }
+import ../rules/thing { door_of }
 import ../rules/unit { Side, Unit }
 
 const plan = """

@@ -2,23 +2,14 @@ import random
 import ../menu { Dish }
 import ./dinner { cook }
 import ./grid { Direction }
-import ./helpers { at, fitted, near_misses }
+import ./helpers { at, fitted, galley, galley_doorway, near_misses }
 import ./puzzle { Puzzle }
 import ./scene { Step }
+import ./thing { door_of }
 import ./unit { Side, Unit }
 
-const galley = """
-  ######
-  #....#
-  #....#
-  #....#
-  #@####
-  """
-
-const doorway = Cell { x: 1, y: 4 }
-
 fn in_the_way(kitchen: Kitchen, open: [Kind], x: Int, y: Int) -> List<Thing> {
-  walk(kitchen, open, doorway, [Cell { x, y }]).in_the_way
+  walk(kitchen, open, galley_doorway, [Cell { x, y }]).in_the_way
 }
 
 test "a thing that the cook can walk round isn't in the way" {
@@ -168,21 +159,4 @@ test "in a maze that every unit blocks, every unit is named" {
   kitchen = fitted(maze.plan, maze.answer)
   expect cook(kitchen, maze.steps).failure?.trouble.things().size == 11
   expect_fair_blame(maze, kitchen)
-}
-
-test "a door hits the wall, a unit or the cook" {
-  kitchen = fitted(galley, [at(:oven, 1, 1), at(:fridge, 3, 1), at(:cat, 2, 2)])
-  expect bumps(kitchen, [:oven], doorway) == [Bump { door: :oven, against: :wall }]
-  expect bumps(kitchen, [:fridge], Cell { x: 3, y: 2 }).map(bump => bump.against)
-    == [Thing.unit(:cat), Thing.cook(Cell { x: 3, y: 2 })]
-}
-
-test "doors whose arcs cross clash only when both are open" {
-  kitchen = fitted(galley, [at(:oven, 2, 1), at(:fridge, 3, 1)])
-  expect bumps(kitchen, [:oven], doorway).is_empty()
-  expect bumps(kitchen, [:fridge], doorway).is_empty()
-  expect bumps(kitchen, [:oven, :fridge], doorway) == [
-    Bump { door: :oven, against: :door(:fridge) },
-    Bump { door: :fridge, against: :door(:oven) },
-  ]
 }
