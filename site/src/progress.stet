@@ -4,6 +4,7 @@ import ./game
 import ./menu { Pick }
 import ./rules/design { Design }
 import ./rules/kitchen { Kitchen }
+import ./rules/score { rate }
 import ./rules/unit { Unit }
 import ./save { Saved, read_save }
 
@@ -26,7 +27,8 @@ pub fn best_paces(pick: Pick) -> Int? { @store.value.played(pick).best_paces }
 
 pub fn medal_for(pick: Pick) -> Medal {
   paces = best_paces(pick) else return :unserved
-  if pick.puzzle() is some(puzzle) and paces <= puzzle.chefs_paces() { :starred } else { :served }
+  puzzle = pick.puzzle() else return :unserved
+  if rate(paces, puzzle.chefs_paces()).earns_star { :starred } else { :served }
 }
 
 pub fn record_visit(pick: Pick) { @store.change(saved => saved.record_visit(pick)) }

@@ -5,14 +5,19 @@ import ./menu { Dish, Pick }
 import ./rules/design { Design }
 import ./rules/finishing { is_finished }
 import ./rules/kitchen { Kitchen }
+import ./rules/score { dinner_counts }
 import ./rules/unit { Unit }
 
+// What's kept for any dinner, whether it's one of the ten or the player's own.
 pub data Played { layout: List<Unit> = [], best_paces: Int? = none }
 pub Played is Json
 
-// The first three fields are about the ten. `latest_design` takes the place of `latest` while
-// that's the draft or one of the player's own. Those have no ids, since a dinner is known by all
-// that it is.
+// This is the shape of the stored text. Its first three fields are about the ten, and are older
+// than designing. So the ten's kitchens and scores are stored apart from those in `own`, which
+// `played` and `set_played` hide from the code that uses them.
+//
+// `latest_design` takes the place of `latest` while that's the draft or one of the player's own.
+// Those have no ids, since a dinner is known by all that it is.
 pub data Saved {
   latest: Dish = :toast,
   layouts: Map<Dish, List<Unit>> = Map(),
@@ -45,7 +50,32 @@ pub fn Saved.played(self, pick: Pick) -> Played {
   }
 }
 
-// This and the next two do nothing if the dinner has gone, so no tab can bring it back by accident.
+// It does nothing if the dinner has gone, so no tab can bring one back by accident.
+fn Saved.set_played(edit self, pick: Pick, played: Played) {
+  // A dinner's kitchen and its score read back as they were set, and no other dinner's change.
+  claim if pick != :draft and old @has(pick) { @played(pick) == played }
+  claim every other: Pick { other == pick or @played(other) == old @played(other) }
+
+  if pick is :own(dinner) and @own.has(dinner) { @own[dinner] = played }
+  :dish(dish) = pick else return
+
+  // One of the ten has no entry for a kitchen or a score until there's one to keep.
+  if @layouts.has(dish) or not played.layout.is_empty() { @layouts[dish] = played.layout }
+  match played.best_paces {
+    some(paces) => @best_paces[dish] = paces
+    none => @best_paces.retain((other, _) => other != dish)
+  }
+}
+
+// The ten, and then the player's own.
+fn Saved.dinners(self) -> List<Pick> {
+  claim every pick: Pick { result.has(pick) == (pick != :draft and @has(pick)) }
+
+  Dish.all.map(dish => Pick.dish(dish)) + @own.keys().map(dinner => Pick.own(dinner))
+}
+
+// Visiting a design forgets which of the ten was open before it. So if the design goes, it's the
+// first dinner that opens in its place.
 pub fn Saved.record_visit(edit self, pick: Pick) {
   if pick is :dish(dish) {
     (@latest, @latest_design) = (dish, none)
@@ -55,11 +85,7 @@ pub fn Saved.record_visit(edit self, pick: Pick) {
 }
 
 pub fn Saved.record_layout(edit self, pick: Pick, units: [Unit]) {
-  match pick {
-    :dish(dish) => @layouts[dish] = units
-    :own(dinner) => if edit @own.get(dinner) is some(played) { played.layout = units }
-    :draft => {}
-  }
+  @set_played(pick, Played { ..@played(pick), layout: units })
 }
 
 spec fn is_wholly_fitted(pick: Pick, kitchen: Kitchen) -> Bool {
@@ -77,13 +103,9 @@ pub fn Saved.record_dinner(edit self, pick: Pick, kitchen: Kitchen, paces: Int) 
   }
 
   puzzle = pick.puzzle() else return
-  if not kitchen.waiting(puzzle.kinds()).is_empty() { return }
-  best = min(paces, @played(pick).best_paces else paces)
-  match pick {
-    :dish(dish) => @best_paces[dish] = best
-    :own(dinner) => if edit @own.get(dinner) is some(played) { played.best_paces = best }
-    :draft => {}
-  }
+  if not dinner_counts(kitchen, puzzle.kinds()) { return }
+  played = @played(pick)
+  @set_played(pick, Played { ..played, best_paces: min(paces, played.best_paces else paces) })
 }
 
 // If that very dinner is already there, it keeps its progress.
@@ -112,9 +134,16 @@ pub fn read_save(text: Str) -> Saved? {
   var saved = json.try_decode<Saved>(text) else try salvage(text)
   if saved.draft is some(draft) and not draft.is_sound() { saved.draft = none }
   saved.own.retain((dinner, _) => is_finished(dinner))
-  saved.best_paces.retain((_, paces) => paces >= 1)
-  for _, edit played in saved.own {
-    if played.best_paces is some(paces) and paces < 1 { played.best_paces = none }
+  dinners = saved.dinners()
+  for index, pick in dinners {
+    invariant every other: Pick {
+      if saved.played(other).best_paces is some(paces) { paces >= 1 or dinners[index..].has(other) }
+    }
+
+    played = saved.played(pick)
+    if played.best_paces is some(paces) and paces < 1 {
+      saved.set_played(pick, Played { ..played, best_paces: none })
+    }
   }
 
   saved

@@ -107,3 +107,15 @@ test "a dinner that's added again keeps its progress, and one that's deleted sta
   saved.record_dinner(:own(titled("Tea")), titled("Tea").kitchen(), 9)
   expect saved == before and saved.own.keys() == [titled("Supper"), titled("Snack")]
 }
+
+test "the ten's kitchens and scores are stored in two lists, each in the order that it was added to" {
+  var saved = Saved {}
+  saved.record_layout(:dish(:cake), [at(:oven, 3, 1)])
+  saved.record_dinner(:dish(:soup), chefs_kitchen(:dish(:soup)), 11)
+  saved.record_dinner(:dish(:cake), chefs_kitchen(:dish(:cake)), 13)
+  saved.record_layout(:dish(:toast), [at(:oven, 3, 1)])
+  for dish in [Dish.toast, :cake] { saved.record_layout(:dish(dish), []) }
+  saved.record_dinner(:dish(:soup), chefs_kitchen(:dish(:soup)), 10)
+  expect json.encode(saved)
+    == `{"latest":"toast","layouts":[["cake",[]],["toast",[]]],"best_paces":[["soup",10],["cake",13]],"own":[]}`
+}

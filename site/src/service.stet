@@ -5,6 +5,7 @@ import ./refusals { explain_lack }
 import ./rules/design { Design }
 import ./rules/dinner { Dinner, cook_from }
 import ./rules/finishing { Lack, lacking_to_cook }
+import ./rules/score { dinner_counts }
 import ./rules/unit { Kind }
 import ./show/director { film_of, opening_frame }
 import ./show/projector
@@ -19,8 +20,9 @@ pub var offer: Size? = none
 pub data Objection { heading: Text, reasons: List<Text> }
 pub var objection: Objection? = none
 
-// Dinner has been served, and with the whole delivery fitted, so it counts.
-pub live is_solved = @outcome is some(result) and result.failure is none and game.waiting.is_empty()
+// Dinner has been served, and it counts.
+pub live is_solved =
+  @outcome is some(result) and result.failure is none and dinner_counts(game.kitchen, game.kinds)
 
 pub live frame = projector.frame else opening_frame(game.kitchen.room)
 

@@ -4,6 +4,7 @@ import ./drafting
 import ./game
 import ./picture/dish_art { Plate }
 import ./rules/dinner { Failure }
+import ./rules/score { Rating, rate }
 import ./service
 import ./show/projector
 import ./words { explain, explain_waiting }
@@ -78,23 +79,23 @@ view Blocked(failure: Failure) {
 view Served(paces: Int) {
   live par = game.puzzle.chefs_paces()
 
-  <div
-    class="report served"
-    class.starred={service.is_solved and game.draft is none and paces <= @par}
-  >
+  // The draft has no chef to be rated against.
+  live rating: Rating? = if service.is_solved and game.draft is none {
+    rate(paces, @par)
+  } else {
+    none
+  }
+
+  <div class="report served" class.starred={@rating?.earns_star else false}>
     <Plate pick={game.pick}/>
     <strong>"Dinner is served, in {paces} paces!"</strong>
     <Details>
-      if not service.is_solved {
-        "It doesn't count until the whole delivery is fitted. {explain_waiting(game.waiting)}"
-      } else if game.draft is not none {
-        "Finish now, and this becomes the chef's kitchen."
-      } else if paces < @par {
-        "That beats the chef's {@par}, and earns a star."
-      } else if paces == @par {
-        "That's as brisk as the chef's own kitchen, and earns a star."
-      } else {
-        "The chef's kitchen takes {@par}. Match that for a star."
+      match @rating {
+        some(:beats_chef) => "That beats the chef's {@par}, and earns a star."
+        some(:matches_chef) => "That's as brisk as the chef's own kitchen, and earns a star."
+        some(:trails_chef) => "The chef's kitchen takes {@par}. Match that for a star."
+        none if service.is_solved => "Finish now, and this becomes the chef's kitchen."
+        none => "It doesn't count until the whole delivery is fitted. {explain_waiting(game.waiting)}"
       }
     </Details>
   </div>
