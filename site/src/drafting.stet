@@ -5,6 +5,7 @@ import ./progress
 import ./rules/design { Design }
 import ./rules/finishing { lacking_to_finish }
 import ./rules/grid { Cell }
+import ./rules/refusal { Refusal }
 import ./rules/scene { Step }
 import ./rules/unit { Kind }
 import ./service
@@ -38,17 +39,23 @@ pub fn start(design: Design) -> Bool {
   true
 }
 
+// Makes an edit to the draft, or says why it's refused.
+pub fn redesign(edited: fn(Design) -> Design fails Refusal) {
+  draft = copy (game.draft else return)
+  game.attempt(() => :design(edited(draft)))
+}
+
 // Swaps floor and wall inside the room, or moves the doorway to a cell of the outer wall.
 pub fn press_cell(cell: Cell) {
-  game.redesign(draft => {
+  redesign(draft => {
     if not draft.room.is_inside(cell) { return draft.with_doorway(cell) }
     draft.with_wall(cell, draft.room.is_floor(cell))
   })
 }
 
 pub fn add_or_remove(kind: Kind) {
-  if game.kinds.has(kind) { return game.redesign(draft => draft.without(kind)) }
-  game.redesign(draft => draft.with_delivered(kind))
+  if game.kinds.has(kind) { return redesign(draft => draft.without(kind)) }
+  redesign(draft => draft.with_delivered(kind))
   game.select(kind)
 }
 
@@ -57,7 +64,7 @@ pub live can_fix =
 
 pub fn fix_or_free() {
   if game.selected is some(kind) and @can_fix {
-    game.redesign(draft => draft.with_fixed(kind, not draft.fixed.has(kind)))
+    redesign(draft => draft.with_fixed(kind, not draft.fixed.has(kind)))
   }
 }
 
@@ -78,7 +85,7 @@ pub fn move_step(from: Size, to: Size) {
 fn change_steps(change: fn(edit List<Step>)) {
   var steps = copy game.puzzle.steps
   change(edit steps)
-  game.redesign(draft => draft.with_steps(steps))
+  redesign(draft => draft.with_steps(steps))
 }
 
 pub fn finish() {

@@ -2,36 +2,22 @@
 import extra/undo
 import ./menu { Pick }
 import ./progress
-import ./refusals { explain_refusal }
-import ./rules/design { Design, Refusal }
+import ./rules/design { Design }
 import ./rules/grid { Cell, Direction, clockwise }
 import ./rules/kitchen { Kitchen }
-import ./rules/placing {
-  first_place, first_place_facing, first_place_in_the_wall, next_place, next_place_in_the_wall,
-}
 import ./rules/puzzle { Puzzle }
+import ./rules/refusal { Refusal }
 import ./rules/unit { Kind, Unit }
+import ./rules/work { Work }
 import ./service
-
-// What moves change, and Undo brings back: a dinner's kitchen, or the whole of the draft.
-pub type Work = play(Puzzle, Kitchen) | design(Design)
 
 pub var pick = progress.latest()
 pub var work = saved_work(@pick)
 pub var history = undo.History<Work>.new()
 
 pub live draft: Design? = if @work is :design(design) { design } else { none }
-
-pub live puzzle: Puzzle = match @work {
-  :play(dinner, _) => dinner
-  :design(design) => design.puzzle()
-}
-
-pub live kitchen: Kitchen = match @work {
-  :play(_, fitted) => fitted
-  :design(design) => design.kitchen()
-}
-
+pub live puzzle: Puzzle = @work.puzzle()
+pub live kitchen: Kitchen = @work.kitchen()
 pub live kinds: List<Kind> = @draft?.kinds else @puzzle.kinds()
 pub live waiting: List<Kind> = @kitchen.waiting(@kinds)
 
@@ -58,7 +44,7 @@ pub live can_flip = @selected_unit is some(unit) and unit.kind.can_flip()
 pub live is_untouched = @kitchen == @puzzle.kitchen_with([])
 
 // Why the latest move was refused, if it was.
-pub var refusal: Text? = none
+pub var refusal: Refusal? = none
 
 fn saved_work(chosen: Pick) -> Work {
   dinner = chosen.puzzle() else return :design(progress.draft() else panic("there's no draft"))
@@ -111,60 +97,18 @@ pub fn unfitted(kind: Kind) -> Unit {
   Unit { kind, corner: Cell { x: 0, y: 0 }, facing: @turned_on_tray.get(kind) else :south }
 }
 
-// The unit as it would stand if it were put there, or none if there's no room.
-pub fn placed(unit: Unit) -> Unit? {
-  if @draft is some(design) { return design.placed(unit) }
-  if @kitchen.has_room_for(unit) { unit } else { none }
-}
+pub fn put(unit: Unit) { attempt(() => @work.with_fitted(unit)) }
 
-pub fn put(unit: Unit) {
-  if @draft is not none { return redesign(design => design.with_fitted(unit)) }
-  var changed = copy @kitchen
-  if not @puzzle.allows(unit) {
-    refuse_to_move(unit.kind)
-  } else if changed.put(unit) {
-    change_to(:play(@puzzle, changed))
-  } else {
-    refuse(explain_refusal(:no_room_for(unit.kind)))
-  }
-}
+pub fn send_back(kind: Kind) { attempt(() => @work.with_delivered(kind)) }
 
-pub fn send_back(kind: Kind) {
-  if @draft is not none { return redesign(design => design.with_delivered(kind)) }
-  if is_fixed(kind) { return refuse_to_move(kind) }
-  var changed = copy @kitchen
-  changed.remove(kind)
-  change_to(:play(@puzzle, changed))
-}
-
-pub fn refuse_to_move(kind: Kind) {
-  if kind == :cat { return refuse("The cat is not going anywhere.") }
-  refuse("The {kind.label} is fixed in place.")
-}
-
-fn refuse(why: Str) {
+pub fn refuse(why: Refusal) {
   if begin_move() { @refusal = why }
 }
 
 pub fn fit_anywhere(kind: Kind) {
-  if place_for(kind) is some(unit) {
-    put(unit)
-  } else {
-    refuse("There's no room for the {kind.label}.")
-  }
-}
-
-fn place_for(kind: Kind) -> Unit? {
-  if @draft is some(design) and kind == :back_door {
-    return first_place_in_the_wall(design, unfitted(kind))
-  }
-
-  if @turned_on_tray.get(kind) is some(facing)
-      and first_place_facing(@kitchen, kind, [facing]) is some(unit) {
-    return unit
-  }
-
-  first_place(@kitchen, kind)
+  unit = @work.first_place(kind, @turned_on_tray.get(kind))
+    else return refuse(:no_room_anywhere_for(kind))
+  put(unit)
 }
 
 pub fn turn() {
@@ -182,13 +126,7 @@ pub fn flip() {
 
 pub fn nudge(direction: Direction) {
   unit = @selected_unit else return
-  next = if @draft is some(design) and unit.kind == :back_door {
-    next_place_in_the_wall(design, unit, direction)
-  } else {
-    next_place(@kitchen, unit, direction)
-  }
-
-  if next is some(moved) { put(moved) }
+  if @work.next_place(unit, direction) is some(moved) { put(moved) }
 }
 
 pub fn take_hint() {
@@ -202,10 +140,10 @@ pub fn start_over() {
   service.withdraw_offer()
 }
 
-// Makes an edit to the draft, or says why it's refused.
-pub fn redesign(edited: fn(Design) -> Design fails Refusal) {
-  changed = edited(@draft else return) catch why { return refuse(explain_refusal(why)) }
-  change_to(:design(changed))
+// Makes a move, or says why it's refused.
+pub fn attempt(move: fn() -> Work fails Refusal) {
+  changed = move() catch why { return refuse(why) }
+  change_to(changed)
 }
 
 // A spell of typing is one step to undo, and this is true once it has changed the title.

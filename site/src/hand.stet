@@ -36,7 +36,11 @@ pub live framing: Framing? = @grab?.framing
 pub live dragged: Grab? = if @grab is some(held) and held.is_drag { held } else { none }
 
 // Where the dragged unit would go if it were dropped now.
-pub live landing: Unit? = if @dragged is some(held) { game.placed(target_of(held)) } else { none }
+pub live landing: Unit? = if @dragged is some(held) {
+  game.work.placed(target_of(held))
+} else {
+  none
+}
 
 fn target_of(held: Grab) -> Unit { settled(held.unit, held.at + held.offset) }
 
@@ -94,7 +98,7 @@ pub fn follow(event: PointerEvent) {
   at = point_of(event, @tray)
   is_drag = held.is_drag or (at - held.start).length() > tap_distance
   if is_drag and game.is_stuck(held.unit.kind) {
-    game.refuse_to_move(held.unit.kind)
+    game.refuse(:fixed_in_place(held.unit.kind))
     let_go()
   } else {
     if is_drag { service.clear_up() }

@@ -1,13 +1,17 @@
-// Says why an edit to the draft is refused, and what the draft lacks.
-import ./rules/design { Design, Refusal, max_steps, max_title, max_words }
+// Says why a move or an edit is refused, in play or in the draft, and what the draft lacks.
+import ./rules/design { Design, max_steps, max_title, max_words }
 import ./rules/finishing { Lack }
+import ./rules/refusal { Refusal }
 import ./words { explain, explain_waiting, row_and_column }
 
 pub fn explain_refusal(refusal: Refusal) -> Text {
   match refusal {
+    :fixed_in_place(:cat) => "The cat is not going anywhere."
+    :fixed_in_place(kind) => "The {kind.label} is fixed in place."
     :no_room_for(:back_door) =>
       "The back door goes in the outer wall, but not in a corner or the doorway."
     :no_room_for(kind) => "There's no room for the {kind.label} there."
+    :no_room_anywhere_for(kind) => "There's no room for the {kind.label}."
     :no_place_for_doorway => "The doorway would have no place. Move it first."
     :no_place_for_back_door => "The back door would have no place. Move it first."
     :doorway_cant_go_there => "The doorway can't go in a corner, or on the back door."

@@ -16,5 +16,7 @@ test "floor that's cut off is counted, and every unit in the delivery is named" 
     == "Walls cut 1 cell of floor off from the doorway: row 1, column 4."
 }
 
+expect explain_refusal(:no_room_anywhere_for(:sink)) == "There's no room for the sink."
+
 expect explain_refusal(:used_by_step(:drawers, 1))
   == "The drawers can't be removed while step 2 uses them."

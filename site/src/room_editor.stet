@@ -13,12 +13,12 @@ pub view RoomPart(room: FloorPlan) {
     <Stepper
       span={room.width}
       words={("wide", "Narrower", "Wider")}
-      on.resize={game.redesign(draft => draft.resized(value, draft.room.depth))}
+      on.resize={drafting.redesign(draft => draft.resized(value, draft.room.depth))}
     />
     <Stepper
       span={room.depth}
       words={("deep", "Shallower", "Deeper")}
-      on.resize={game.redesign(draft => draft.resized(draft.room.width, value))}
+      on.resize={drafting.redesign(draft => draft.resized(draft.room.width, value))}
     />
   </div>
   <p class="tip">

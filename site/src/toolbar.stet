@@ -2,8 +2,9 @@
 import icons { Drawing, Icon }
 import ./drafting
 import ./game
+import ./refusals { explain_refusal }
 
-live advice = game.refusal else advice_for_selection()
+live advice = game.refusal.map(explain_refusal) else advice_for_selection()
 live flipped_part = if game.selected == :sink { "basin" } else { "hinge" }
 
 fn general_advice() -> Text {
@@ -35,7 +36,7 @@ fn advice_for_selection() -> Text {
   if game.can_flip {
     "The {kind.label} is fixed, but you can flip it."
   } else {
-    "The {kind.label} is fixed in place."
+    explain_refusal(:fixed_in_place(kind))
   }
 }
 

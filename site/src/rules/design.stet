@@ -5,6 +5,7 @@ import ./floor_plan { FloorPlan, Span }
 import ./grid { Cell }
 import ./kitchen { Kitchen }
 import ./puzzle { Puzzle }
+import ./refusal { Refusal }
 import ./room { Room }
 import ./scene { Step }
 import ./unit { Kind, Unit }
@@ -25,17 +26,6 @@ pub data Design {
 }
 
 pub Design is Json
-
-pub type Refusal =
-  | no_room_for(Kind)
-  | no_place_for_doorway
-  | no_place_for_back_door
-  | doorway_cant_go_there
-  | used_by_step(Kind, Size)
-  | too_many_steps
-  | step_needs_words
-  | step_needs_station
-  | step_needs_doors
 
 pub fn Design.blank() -> Design {
   room = FloorPlan { width: 4, depth: 3, walls: [], doorway: Cell { x: 2, y: 4 } }
