@@ -3,6 +3,7 @@ import icons { Icon }
 import widgets/tabs
 import ./drafting { Part }
 import ./game
+import ./history
 import ./recipe { Chip, Scroller, StepNumbers }
 import ./recipe_editor { RecipePart }
 import ./room_editor { RoomPart }
@@ -21,8 +22,8 @@ pub view Designer(draft: Design) {
         dir="auto"
         autocomplete="off"
         value={draft.title}
-        on.input={game.retitle(value)}
-        on.blur={game.stop_typing()}
+        on.input={drafting.retitle(value)}
+        on.blur={history.stop_typing()}
       />
       if drafting.part == :recipe { <StepNumbers/> }
     </header>

@@ -45,6 +45,11 @@ pub fn redesign(edited: fn(Design) -> Design fails Refusal) {
   game.attempt(() => :design(edited(draft)))
 }
 
+pub fn retitle(title: Str) {
+  draft = copy (game.draft else return)
+  game.change_to(:design(Design { ..draft, title }), is_typed: true)
+}
+
 // Swaps floor and wall inside the room, or moves the doorway to a cell of the outer wall.
 pub fn press_cell(cell: Cell) {
   redesign(draft => {

@@ -1,5 +1,5 @@
 // The dinner that's being planned, and the changes that the player can make to its kitchen.
-import extra/undo
+import ./history
 import ./menu { Pick }
 import ./progress
 import ./rules/design { Design }
@@ -13,7 +13,6 @@ import ./service
 
 pub var pick = progress.latest()
 pub var work = saved_work(@pick)
-pub var history = undo.History<Work>.new()
 
 pub live draft: Design? = if @work is :design(design) { design } else { none }
 pub live puzzle: Puzzle = @work.puzzle()
@@ -54,32 +53,39 @@ fn saved_work(chosen: Pick) -> Work {
 // If it turns out that another tab has deleted it, this opens what a reload would.
 pub fn open(chosen: Pick) {
   progress.record_visit(chosen)
-  show_latest()
+  open_latest()
 }
 
-fn show_latest() {
-  shown = (copy @pick, copy @work)
-  @pick = progress.latest()
-  @work = saved_work(@pick)
-
-  // A link may lead to the very dinner that's open.
-  if (@pick, @work) != shown { service.withdraw_offer() }
-  @history.clear()
+// The player is starting afresh, so nothing stays picked, or turned on the tray.
+fn open_latest() {
+  latest = progress.latest()
+  take_up(latest, saved_work(latest))
   @turned_on_tray = Map()
   select(none)
-  service.clear_up()
 }
 
-// Takes up another tab's changes to this work. Undo would wipe them out, so it starts afresh.
+// Follows another tab's changes. The player is still at the same dinner, unless that has gone, so
+// they keep the unit that they've picked and any turn on the tray.
 pub fn catch_up() {
-  if not progress.has(@pick) { return show_latest() }
+  if not progress.has(@pick) { return open_latest() }
   saved = saved_work(@pick)
-  if saved == @work { return }
-  @work = saved
-  @history.clear()
+  if saved != @work { take_up(@pick, saved) }
+}
+
+// Shows work that comes from the save, and not from a move here. Undo would write older work over
+// it, so that starts afresh.
+fn take_up(take chosen: Pick, take saved: Work) {
+  // A link may lead to the very dinner that's open, whose offer is still good.
+  if chosen != @pick or saved != @work { service.withdraw_offer() }
+  (@pick, @work) = (chosen, saved)
+  history.clear()
+  clear_up()
+}
+
+// A refusal, a report or a dinner under way is about the work as it was before.
+fn clear_up() {
   @refusal = none
   service.clear_up()
-  service.withdraw_offer()
 }
 
 pub fn select(kind: Kind?) {
@@ -146,22 +152,12 @@ pub fn attempt(move: fn() -> Work fails Refusal) {
   change_to(changed)
 }
 
-// A spell of typing is one step to undo, and this is true once it has changed the title.
-var is_typing = false
-
-pub fn retitle(title: Str) {
-  design = copy (@draft else return)
-  change_to(:design(Design { ..design, title }), is_typed: true)
-}
-
-pub fn stop_typing() { @is_typing = false }
-
 pub fn step_back() {
-  if begin_move() and @history.undo(edit @work) { note_change() }
+  if begin_move() and history.step_back(edit @work) { note_change() }
 }
 
 pub fn step_forward() {
-  if begin_move() and @history.redo(edit @work) { note_change() }
+  if begin_move() and history.step_forward(edit @work) { note_change() }
 }
 
 // Every move starts here, and makes this the dinner that a reload opens. Saving that also brings in
@@ -174,23 +170,18 @@ pub fn begin_move() -> Bool {
   (@pick, @work) == shown
 }
 
-fn change_to(take changed: Work, is_typed: Bool = false) {
+pub fn change_to(take changed: Work, is_typed: Bool = false) {
   @refusal = none
   if not begin_move() or changed == @work { return }
-  before = replace(edit @work, changed)
-  is_same_spell = is_typed and @is_typing and @history.can_undo()
-  if not is_same_spell { @history.record(before) }
+  history.record(replace(edit @work, changed), is_typed)
   note_change()
-  @is_typing = is_typed
 }
 
 fn note_change() {
-  stop_typing()
-  @refusal = none
   match copy @work {
     :play(_, fitted) => progress.record_layout(@pick, fitted.units.values())
     :design(design) => progress.record_draft(design)
   }
 
-  service.clear_up()
+  clear_up()
 }

@@ -2,6 +2,7 @@
 import icons { Drawing, Icon }
 import ./drafting
 import ./game
+import ./history
 import ./refusals { explain_refusal }
 
 live advice = game.refusal.map(explain_refusal) else advice_for_selection()
@@ -93,13 +94,13 @@ pub view Toolbar() {
       <Tool
         label="Undo"
         icon={icons.undo_2}
-        disabled={not game.history.can_undo()}
+        disabled={not history.can_undo}
         on.click={game.step_back()}
       />
       <Tool
         label="Redo"
         icon={icons.redo_2}
-        disabled={not game.history.can_redo()}
+        disabled={not history.can_redo}
         on.click={game.step_forward()}
       />
       if game.draft is none {
