@@ -2,6 +2,7 @@
 import ./drafting
 import ./game
 import ./hand
+import ./moves
 import ./picture/cook_art { Cook, Impact }
 import ./picture/dish_art { Servings }
 import ./picture/layout { centre_of, length_of }
@@ -9,8 +10,10 @@ import ./picture/room_art { RoomPlan, Tray }
 import ./picture/unit_art { Arc, At, Footprints, Oriented, Padlock, UnitArt }
 import ./room_editor { CellButtons }
 import ./rules/unit { Kind, Unit }
+import ./selection
 import ./service
 import ./spotlight
+import ./tray
 import ./words { capitalized, describe }
 
 // A unit that's being dragged is shown where it would land.
@@ -28,16 +31,16 @@ live tray_label = if service.is_solved {
 
 pub view Board() {
   live room = game.kitchen.room
-  live size = hand.tray.picture_size()
+  live size = tray.plan.picture_size()
   live units = game.kinds.filter_map(kind => shown(kind))
 
   <svg
     id="board"
     key={game.pick}
-    viewBox="{hand.tray.corner.x} 0 {@size.x} {@size.y}"
+    viewBox="{tray.plan.corner.x} 0 {@size.x} {@size.y}"
     role="group"
     aria-label="The kitchen"
-    style.min-height="{hand.tray.least_height()}px"
+    style.min-height="{tray.plan.least_height()}px"
     class.held={hand.framing is not none}
     style.width={if hand.framing is some(framing) { "{framing.width}px" }}
     style.height={if hand.framing is some(framing) { "{framing.height}px" }}
@@ -48,8 +51,8 @@ pub view Board() {
     on.pointercancel={hand.let_go()}
   >
     <RoomPlan room={@room}/>
-    <Tray tray={hand.tray} label={@tray_label}/>
-    if service.is_solved { <Servings pick={game.pick} tray={hand.tray}/> }
+    <Tray tray={tray.plan} label={@tray_label}/>
+    if service.is_solved { <Servings pick={game.pick} tray={tray.plan}/> }
     <g class="on-floor">
       for unit in @units key unit.kind { <Sweep unit={unit}/> }
     </g>
@@ -86,19 +89,19 @@ view Sweep(unit: Unit) {
 // A unit, which is either in the room or on the tray.
 view Piece(kind: Kind) {
   live fitted = shown(kind)
-  live unit = @fitted else game.unfitted(kind)
+  live unit = @fitted else tray.unit_of(kind)
   live turned = if @unit.facing == :south { "" } else { ", facing {@unit.facing.name}" }
   live place = @fitted.map(describe) else "in the delivery{@turned}"
 
   fn activate() {
-    game.select(kind)
-    if game.kitchen.units.has(kind) { hand.tap_again() } else { game.fit_anywhere(kind) }
+    selection.select(kind)
+    if game.kitchen.units.has(kind) { hand.tap_again() } else { moves.fit_anywhere(kind) }
   }
 
   // A tap's mousedown comes after the finger has lifted, when the kitchen may have changed size. It
   // mustn't give the focus to a unit that has only just come under that spot.
   fn keep_selection(event: PointerEvent) {
-    if game.selected is some(picked) and picked != kind { event.prevent_default() }
+    if selection.kind is some(picked) and picked != kind { event.prevent_default() }
   }
 
   <g
@@ -112,17 +115,17 @@ view Piece(kind: Kind) {
     tabindex="0"
     aria-label="{capitalized(kind.label)}, {@place}"
     on.mousedown={keep_selection(event)}
-    on.focus={game.select(kind)}
+    on.focus={selection.select(kind)}
     on.keydown.enter.prevent={activate()}
     on.keydown.space.prevent={activate()}
   >
     <At
-      point={@fitted.map(centre_of) else hand.tray.places[kind]}
-      scale={if @fitted is none { hand.tray.scale_of(@unit) } else { 1.0 }}
+      point={@fitted.map(centre_of) else tray.plan.places[kind]}
+      scale={if @fitted is none { tray.plan.scale_of(@unit) } else { 1.0 }}
     >
       <UnitArt unit={@unit} openness={service.frame.openness(kind)}/>
       if game.is_fixed(kind) and not kind.is_always_fixed() { <Padlock unit={@unit}/> }
-      if game.selected == kind {
+      if selection.kind == kind {
         length = length_of(kind)
         <Oriented unit={@unit}>
           <rect

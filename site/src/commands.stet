@@ -3,7 +3,9 @@ import widgets/shortcuts
 import ./drafting
 import ./game
 import ./hand
+import ./moves
 import ./rules/grid { Direction }
+import ./selection
 import ./service
 
 pub type Action =
@@ -38,19 +40,19 @@ var listener = shortcuts.Listener()
 
 // With no unit picked, the arrow keys are left to scroll the page.
 live current_commands =
-  all_commands.filter(command => command.id is not :move(_) or game.selected_unit is not none)
+  all_commands.filter(command => command.id is not :move(_) or selection.unit is not none)
 
 pub fn hear(event: KeyEvent) {
   chosen = @listener.press(event, @current_commands) else return
   match chosen {
-    :move(direction) => game.nudge(direction)
-    :turn => game.turn()
-    :flip => game.flip()
-    :send_back => if game.selected is some(kind) { game.send_back(kind) }
+    :move(direction) => moves.nudge(direction)
+    :turn => moves.turn()
+    :flip => moves.flip()
+    :send_back => if selection.kind is some(kind) { moves.send_back(kind) }
     :fix => drafting.fix_or_free()
     :let_go => {
       hand.let_go()
-      game.select(none)
+      selection.select(none)
     }
     :undo => game.step_back()
     :redo => game.step_forward()

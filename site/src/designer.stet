@@ -9,10 +9,11 @@ import ./recipe_editor { RecipePart }
 import ./room_editor { RoomPart }
 import ./rules/design { Design, is_written, max_title }
 import ./rules/unit { Kind }
+import ./selection
 
 pub view Designer(draft: Design) {
   // The arrow keys have other uses here, and mustn't move a unit as well.
-  <section class="recipe designer" aria-label="Your draft" on.focusin={game.select(none)}>
+  <section class="recipe designer" aria-label="Your draft" on.focusin={selection.select(none)}>
     <header>
       <hgroup><h2>"Your draft"</h2></hgroup>
       <input

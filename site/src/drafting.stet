@@ -8,6 +8,7 @@ import ./rules/grid { Cell }
 import ./rules/refusal { Refusal }
 import ./rules/scene { Step }
 import ./rules/unit { Kind }
+import ./selection
 import ./service
 
 pub table Part | label: Str {
@@ -61,14 +62,14 @@ pub fn press_cell(cell: Cell) {
 pub fn add_or_remove(kind: Kind) {
   if game.kinds.has(kind) { return redesign(draft => draft.without(kind)) }
   redesign(draft => draft.with_delivered(kind))
-  game.select(kind)
+  selection.select(kind)
 }
 
 pub live can_fix =
-  game.draft is not none and game.selected_unit is some(unit) and not unit.kind.is_always_fixed()
+  game.draft is not none and selection.unit is some(unit) and not unit.kind.is_always_fixed()
 
 pub fn fix_or_free() {
-  if game.selected is some(kind) and @can_fix {
+  if selection.kind is some(kind) and @can_fix {
     redesign(draft => draft.with_fixed(kind, not draft.fixed.has(kind)))
   }
 }

@@ -1,15 +1,17 @@
-// The dinner that's being planned, and the changes that the player can make to its kitchen.
+// The dinner or the draft that's open. It's kept the same as the save, which other tabs share, so
+// every change to it comes through here.
 import ./history
 import ./menu { Pick }
 import ./progress
 import ./rules/design { Design }
-import ./rules/grid { Cell, Direction, clockwise }
 import ./rules/kitchen { Kitchen }
 import ./rules/puzzle { Puzzle }
 import ./rules/refusal { Refusal }
-import ./rules/unit { Kind, Unit }
+import ./rules/unit { Kind }
 import ./rules/work { Work }
+import ./selection
 import ./service
+import ./tray
 
 pub var pick = progress.latest()
 pub var work = saved_work(@pick)
@@ -19,31 +21,15 @@ pub live puzzle: Puzzle = @work.puzzle()
 pub live kitchen: Kitchen = @work.kitchen()
 pub live kinds: List<Kind> = @draft?.kinds else @puzzle.kinds()
 pub live waiting: List<Kind> = @kitchen.waiting(@kinds)
-
-// A unit stops being selected if it's taken out of the draft.
-var last_selected: Kind? = none
-pub live selected: Kind? = @kinds.first_where(kind => @last_selected == kind)
-
-// The way that each wide unit faces on the tray, if it has been turned there.
-var turned_on_tray = Map<Kind, Direction>()
-
-// It's none while the selected unit is on the tray.
-pub live selected_unit: Unit? = if @selected is some(kind) {
-  @kitchen.units.get(kind)
-} else {
-  none
-}
-
-pub live can_move = @selected_unit is some(unit) and not is_stuck(unit.kind)
-
-pub live can_turn =
-  (@can_move and @selected != :back_door) or (@selected?.width == 2 and @selected_unit is none)
-
-pub live can_flip = @selected_unit is some(unit) and unit.kind.can_flip()
 pub live is_untouched = @kitchen == @puzzle.kitchen_with([])
 
 // Why the latest move was refused, if it was.
 pub var refusal: Refusal? = none
+
+pub fn is_fixed(kind: Kind) -> Bool { @puzzle.fixed.has(kind) }
+
+// The designer can move even a unit that's fixed.
+pub fn is_stuck(kind: Kind) -> Bool { is_fixed(kind) and @draft is none }
 
 fn saved_work(chosen: Pick) -> Work {
   dinner = chosen.puzzle() else return :design(progress.draft() else panic("there's no draft"))
@@ -60,8 +46,8 @@ pub fn open(chosen: Pick) {
 fn open_latest() {
   latest = progress.latest()
   take_up(latest, saved_work(latest))
-  @turned_on_tray = Map()
-  select(none)
+  tray.turn_all_back()
+  selection.select(none)
 }
 
 // Follows another tab's changes. The player is still at the same dinner, unless that has gone, so
@@ -82,84 +68,6 @@ fn take_up(take chosen: Pick, take saved: Work) {
   clear_up()
 }
 
-// A refusal, a report or a dinner under way is about the work as it was before.
-fn clear_up() {
-  @refusal = none
-  service.clear_up()
-}
-
-pub fn select(kind: Kind?) {
-  @last_selected = kind
-  @refusal = none
-}
-
-pub fn is_fixed(kind: Kind) -> Bool { @puzzle.fixed.has(kind) }
-
-// The designer can move even a unit that's fixed.
-pub fn is_stuck(kind: Kind) -> Bool { is_fixed(kind) and @draft is none }
-
-// A unit as it stands on the tray, where its cell means nothing.
-pub fn unfitted(kind: Kind) -> Unit {
-  Unit { kind, corner: Cell { x: 0, y: 0 }, facing: @turned_on_tray.get(kind) else :south }
-}
-
-pub fn put(unit: Unit) { attempt(() => @work.with_fitted(unit)) }
-
-pub fn send_back(kind: Kind) { attempt(() => @work.with_delivered(kind)) }
-
-pub fn refuse(why: Refusal) {
-  if begin_move() { @refusal = why }
-}
-
-pub fn fit_anywhere(kind: Kind) {
-  unit = @work.first_place(kind, @turned_on_tray.get(kind))
-    else return refuse(:no_room_anywhere_for(kind))
-  put(unit)
-}
-
-pub fn turn() {
-  if @selected_unit is some(unit) {
-    put(@kitchen.turned(unit))
-  } else if @selected is some(kind) and @can_turn {
-    @turned_on_tray[kind] = clockwise(unfitted(kind).facing)
-    @refusal = none
-  }
-}
-
-pub fn flip() {
-  if @selected_unit is some(unit) and @can_flip { put(unit.flipped()) }
-}
-
-pub fn nudge(direction: Direction) {
-  unit = @selected_unit else return
-  if @work.next_place(unit, direction) is some(moved) { put(moved) }
-}
-
-pub fn take_hint() {
-  hint = @puzzle.next_hint(@kitchen) else return
-  change_to(:play(@puzzle, @puzzle.with_hint(@kitchen, hint)))
-  select(hint.kind)
-}
-
-pub fn start_over() {
-  change_to(:play(@puzzle, @puzzle.kitchen_with([])))
-  service.withdraw_offer()
-}
-
-// Makes a move, or says why it's refused.
-pub fn attempt(move: fn() -> Work fails Refusal) {
-  changed = move() catch why { return refuse(why) }
-  change_to(changed)
-}
-
-pub fn step_back() {
-  if begin_move() and history.step_back(edit @work) { note_change() }
-}
-
-pub fn step_forward() {
-  if begin_move() and history.step_forward(edit @work) { note_change() }
-}
-
 // Every move starts here, and makes this the dinner that a reload opens. Saving that also brings in
 // whatever the tab missed while it was asleep. If that changes what's open, this returns false,
 // since the move was meant for what was there before.
@@ -170,18 +78,45 @@ pub fn begin_move() -> Bool {
   (@pick, @work) == shown
 }
 
+// Makes a move, or says why it's refused.
+pub fn attempt(move: fn() -> Work fails Refusal) {
+  changed = move() catch why { return refuse(why) }
+  change_to(changed)
+}
+
+pub fn refuse(why: Refusal) {
+  if begin_move() { @refusal = why }
+}
+
+pub fn clear_refusal() { @refusal = none }
+
+// `is_typed` says that the change is one key of a spell of typing.
 pub fn change_to(take changed: Work, is_typed: Bool = false) {
   @refusal = none
   if not begin_move() or changed == @work { return }
   history.record(replace(edit @work, changed), is_typed)
-  note_change()
+  save_change()
 }
 
-fn note_change() {
+pub fn step_back() {
+  if begin_move() and history.step_back(edit @work) { save_change() }
+}
+
+pub fn step_forward() {
+  if begin_move() and history.step_forward(edit @work) { save_change() }
+}
+
+fn save_change() {
   match copy @work {
     :play(_, fitted) => progress.record_layout(@pick, fitted.units.values())
     :design(design) => progress.record_draft(design)
   }
 
   clear_up()
+}
+
+// A refusal, a report or a dinner under way is about the work as it was before.
+fn clear_up() {
+  @refusal = none
+  service.clear_up()
 }

@@ -2,10 +2,13 @@
 import browser
 import ./drafting
 import ./game
-import ./picture/layout { Point, cell_at, centre_of, plan_tray, point_of, snapped_to }
+import ./moves
+import ./picture/layout { Point, cell_at, centre_of, point_of, snapped_to }
 import ./rules/placing { facing_the_room }
 import ./rules/unit { Kind, Unit }
+import ./selection
 import ./service
+import ./tray
 
 // A press that moves less than this many centimetres is a tap.
 const tap_distance = 7.0
@@ -26,8 +29,6 @@ pub data Grab {
 }
 
 var grab: Grab? = none
-
-pub live tray = plan_tray(game.kitchen.room, game.kinds.filter(kind => not game.is_stuck(kind)))
 
 // A report or a line of advice may come or go while a unit is held. The player is aiming at the
 // kitchen that they pressed, so it's kept as it was until they let go.
@@ -54,15 +55,15 @@ fn unit_at(point: Point) -> (Unit, Point)? {
     return (unit, centre_of(unit))
   }
 
-  kind = try @tray.kind_at(point)
-  if game.kitchen.units.has(kind) { none } else { (game.unfitted(kind), @tray.places[kind]) }
+  kind = try tray.plan.kind_at(point)
+  if game.kitchen.units.has(kind) { none } else { (tray.unit_of(kind), tray.plan.places[kind]) }
 }
 
 pub fn press(event: PointerEvent) {
   if event.button != 0 or @grab is not none { return }
-  point = point_of(event, @tray)
+  point = point_of(event, tray.plan)
   (unit, centre) = unit_at(point) else return press_floor(point)
-  was_selected = game.selected == unit.kind
+  was_selected = selection.kind == unit.kind
   @grab = Grab {
     unit,
     pointer: event.id,
@@ -73,7 +74,7 @@ pub fn press(event: PointerEvent) {
     was_selected,
   }
 
-  game.select(unit.kind)
+  selection.select(unit.kind)
 
   // The next tap on the room is then for this unit, and not for a wall.
   if drafting.part == :room { drafting.show(:units) }
@@ -82,20 +83,20 @@ pub fn press(event: PointerEvent) {
 // Picking a unit on the tray and then a tile does the same as dragging it there.
 fn press_floor(point: Point) {
   room = game.kitchen.room
-  if game.selected is some(kind)
+  if selection.kind is some(kind)
       and not game.kitchen.units.has(kind)
       and (room.floor.has(cell_at(point))
         or (kind == :back_door and room.walls.has(cell_at(point)))) {
-    game.put(settled(game.unfitted(kind), point))
+    moves.put(settled(tray.unit_of(kind), point))
   } else {
-    game.select(none)
+    selection.select(none)
   }
 }
 
 pub fn follow(event: PointerEvent) {
   held = @grab else return
   if held.pointer != event.id { return }
-  at = point_of(event, @tray)
+  at = point_of(event, tray.plan)
   is_drag = held.is_drag or (at - held.start).length() > tap_distance
   if is_drag and game.is_stuck(held.unit.kind) {
     game.refuse(:fixed_in_place(held.unit.kind))
@@ -115,14 +116,14 @@ pub fn release(event: PointerEvent) {
 
 // A second tap turns a unit, or flips one that's fixed.
 pub fn tap_again() {
-  if game.can_turn { game.turn() } else { game.flip() }
+  if selection.can_turn { moves.turn() } else { moves.flip() }
 }
 
 fn drop(held: Grab) {
-  if (held.at + held.offset).y > @tray.corner.y {
-    game.send_back(held.unit.kind)
+  if (held.at + held.offset).y > tray.plan.corner.y {
+    moves.send_back(held.unit.kind)
   } else {
-    game.put(target_of(held))
+    moves.put(target_of(held))
   }
 }
 

@@ -1,10 +1,10 @@
 // The controls for the draft's room: its size, its walls and its doorway.
 import icons
 import ./drafting
-import ./game
 import ./picture/layout { tile }
 import ./rules/floor_plan { FloorPlan, Span }
 import ./rules/grid { Cell, Direction }
+import ./selection
 import ./toolbar { Tool }
 import ./words { capitalized, row_and_column }
 
@@ -83,7 +83,7 @@ pub view CellButtons(room: FloorPlan) {
         aria-label="{capitalized(row_and_column(cell))}, {name_of(room, cell)}"
         on.focus={
           @last_focused = cell
-          game.select(none)
+          selection.select(none)
         }
         on.click={drafting.press_cell(cell)}
         on.keydown.enter.prevent={drafting.press_cell(cell)}

@@ -3,10 +3,12 @@ import icons { Drawing, Icon }
 import ./drafting
 import ./game
 import ./history
+import ./moves
 import ./refusals { explain_refusal }
+import ./selection
 
 live advice = game.refusal.map(explain_refusal) else advice_for_selection()
-live flipped_part = if game.selected == :sink { "basin" } else { "hinge" }
+live flipped_part = if selection.kind == :sink { "basin" } else { "hinge" }
 
 fn general_advice() -> Text {
   if game.draft is not none and drafting.part == :room {
@@ -18,9 +20,9 @@ fn general_advice() -> Text {
 }
 
 fn advice_for_selection() -> Text {
-  kind = game.selected else return general_advice()
-  if game.selected_unit is none {
-    if game.can_turn {
+  kind = selection.kind else return general_advice()
+  if selection.unit is none {
+    if selection.can_turn {
       return "Drag the {kind.label} in, or tap it again to turn it."
     }
 
@@ -28,13 +30,13 @@ fn advice_for_selection() -> Text {
     return "Drag the {kind.label} in, or choose a tile for it."
   }
 
-  if game.can_turn { return "Tap the {kind.label} again to turn it." }
-  if game.can_move {
+  if selection.can_turn { return "Tap the {kind.label} again to turn it." }
+  if selection.can_move {
     return "Drag the back door along the wall, or tap it to flip it."
   }
 
   if kind == :cat { return "Shh. The cat is asleep." }
-  if game.can_flip {
+  if selection.can_flip {
     "The {kind.label} is fixed, but you can flip it."
   } else {
     explain_refusal(:fixed_in_place(kind))
@@ -46,19 +48,19 @@ pub view Toolbar() {
     <p class="advice" class.refused={game.refusal is not none} aria-live="polite">{@advice}</p>
     <div role="group" aria-label="The unit that's picked">
       <button
-        disabled={not game.can_turn}
+        disabled={not selection.can_turn}
         data-tip="Turn clockwise"
         data-tip-keys="R"
-        on.click={game.turn()}
+        on.click={moves.turn()}
       >
         <Icon name={icons.rotate_cw}/>"Turn"
       </button>
       <button
         aria-label="Flip {@flipped_part}"
-        disabled={not game.can_flip}
+        disabled={not selection.can_flip}
         data-tip="Swap left and right"
         data-tip-keys="F"
-        on.click={game.flip()}
+        on.click={moves.flip()}
       >
         <Icon name={icons.arrow_left_right}/>
         <span>"Flip" <span class="wide-only">" {@flipped_part}"</span></span>
@@ -66,15 +68,15 @@ pub view Toolbar() {
       <Tool
         label="Send back"
         icon={icons.package}
-        disabled={not game.can_move}
-        on.click={if game.selected is some(kind) { game.send_back(kind) }}
+        disabled={not selection.can_move}
+        on.click={if selection.kind is some(kind) { moves.send_back(kind) }}
       />
       if game.draft is not none {
         <Tool
           label="Fix in place"
           icon={icons.lock}
           disabled={not drafting.can_fix}
-          aria-pressed={game.selected is some(kind) and game.is_fixed(kind)}
+          aria-pressed={selection.kind is some(kind) and game.is_fixed(kind)}
           data-tip-keys="X"
           on.click={drafting.fix_or_free()}
         />
@@ -86,7 +88,7 @@ pub view Toolbar() {
           aria-label="Hint"
           disabled={game.puzzle.next_hint(game.kitchen) is none}
           data-tip="Fit one unit the chef's way"
-          on.click={game.take_hint()}
+          on.click={moves.take_hint()}
         >
           <Icon name={icons.lightbulb}/><span class="wide-only">"Hint"</span>
         </button>
@@ -108,7 +110,7 @@ pub view Toolbar() {
           label="Start over"
           icon={icons.eraser}
           disabled={game.is_untouched}
-          on.click={game.start_over()}
+          on.click={moves.start_over()}
         />
       }
     </div>

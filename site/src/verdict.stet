@@ -5,17 +5,18 @@ import ./game
 import ./picture/dish_art { Plate }
 import ./rules/dinner { Failure }
 import ./rules/score { Rating, rate }
+import ./selection
 import ./service
 import ./show/projector
 import ./words { explain, explain_waiting }
 
 fn cook_or_skip() {
-  game.select(none)
+  selection.select(none)
   if service.serve.running { projector.skip() } else { service.serve() }
 }
 
 fn carry_on() {
-  game.select(none)
+  selection.select(none)
   service.carry_on()
 }
 
