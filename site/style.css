@@ -1,5 +1,6 @@
 @import "stet/look";
 @import "./picture.css";
+@import "./steady.css";
 
 @palette { color: #c8452a; gray: warm }
 
@@ -39,8 +40,6 @@ aside { display: flex; flex-direction: column; gap: 0.75rem; min-height: 0; padd
 /* A button that has colours of its own keeps them, as do those on Stet's notices. */
 button:not(.primary, .danger, .ghost, .plain, [role=tab], :where(.designer li *, #notices *)) { border: 1px solid var(--rule); background: var(--sheet) }
 button:not(.primary, .danger, .ghost, .plain, [role=tab], :where(.designer li *, #notices *)):enabled:hover { border-color: var(--muted-foreground) }
-/* It reaches the foot of the window, so that a page that gets shorter isn't scrolled back. */
-.scroll-prop { position: absolute; width: 1px; height: 100dvh; visibility: hidden }
 
 /* The toolbar */
 .toolbar { display: flex; flex-wrap: wrap; justify-content: center; gap: 0.4rem 1.5rem }
@@ -205,7 +204,6 @@ dialog.help { width: 50rem; max-width: calc(100vw - 1.5rem) }
   main { display: flex; flex-direction: column; gap: 0.2rem }
   aside, .workshop { display: contents }
   #board { flex: 0 1000000 auto; height: auto; max-height: max(62dvh, 16rem) }
-  #board.held { flex: none; max-height: none }
 
   .toolbar, .toolbar [role=group] { column-gap: 0.15rem; row-gap: 0.2rem }
   .advice { font-size: 0.8rem }

@@ -13,6 +13,7 @@ import ./rules/unit { Kind, Unit }
 import ./selection
 import ./service
 import ./spotlight
+import ./steady
 import ./tray
 import ./words { capitalized, describe }
 
@@ -34,16 +35,13 @@ pub view Board() {
   live size = tray.plan.picture_size()
   live units = game.kinds.filter_map(kind => shown(kind))
 
-  <svg
+  <steady.Picture
     id="board"
     key={game.pick}
     viewBox="{tray.plan.corner.x} 0 {@size.x} {@size.y}"
     role="group"
     aria-label="The kitchen"
-    style.min-height="{tray.plan.least_height()}px"
-    class.held={hand.framing is not none}
-    style.width={if hand.framing is some(framing) { "{framing.width}px" }}
-    style.height={if hand.framing is some(framing) { "{framing.height}px" }}
+    least_height={tray.plan.least_height()}
     class.dragging={hand.dragged is not none}
     on.pointerdown={hand.press(event)}
     on.pointermove={hand.follow(event)}
@@ -66,10 +64,7 @@ pub view Board() {
     if service.frame.impact is some(point) { <Impact point={point}/> }
     if hand.dragged is some(held) { <Carried held={held}/> }
     if game.draft is some(draft) and drafting.part == :room { <CellButtons room={draft.room}/> }
-  </svg>
-  if hand.framing is some(framing) {
-    <div class="scroll-prop" style.top="{framing.scrolled}px"></div>
-  }
+  </steady.Picture>
 }
 
 // The floor that a unit needs, for its door or for the cook.
@@ -98,12 +93,6 @@ view Piece(kind: Kind) {
     if game.kitchen.units.has(kind) { hand.tap_again() } else { moves.fit_anywhere(kind) }
   }
 
-  // A tap's mousedown comes after the finger has lifted, when the kitchen may have changed size. It
-  // mustn't give the focus to a unit that has only just come under that spot.
-  fn keep_selection(event: PointerEvent) {
-    if selection.kind is some(picked) and picked != kind { event.prevent_default() }
-  }
-
   <g
     id="unit-{kind.name}"
     class="piece"
@@ -114,7 +103,7 @@ view Piece(kind: Kind) {
     role="button"
     tabindex="0"
     aria-label="{capitalized(kind.label)}, {@place}"
-    on.mousedown={keep_selection(event)}
+    on.mousedown={steady.keep_selection(event, kind)}
     on.focus={selection.select(kind)}
     on.keydown.enter.prevent={activate()}
     on.keydown.space.prevent={activate()}

@@ -8,13 +8,11 @@ import ./rules/placing { facing_the_room }
 import ./rules/unit { Kind, Unit }
 import ./selection
 import ./service
+import ./steady
 import ./tray
 
 // A press that moves less than this many centimetres is a tap.
 const tap_distance = 7.0
-
-// The kitchen's size on the screen, and how far the page is scrolled, in pixels.
-pub data Framing { width: F64, height: F64, scrolled: F64 }
 
 // `unit` is as it stood when it was pressed, and `offset` leads from the pointer to its centre.
 pub data Grab {
@@ -23,16 +21,11 @@ pub data Grab {
   start: Point,
   at: Point,
   offset: Point,
-  framing: Framing,
   was_selected: Bool,
   is_drag: Bool = false,
 }
 
 var grab: Grab? = none
-
-// A report or a line of advice may come or go while a unit is held. The player is aiming at the
-// kitchen that they pressed, so it's kept as it was until they let go.
-pub live framing: Framing? = @grab?.framing
 
 pub live dragged: Grab? = if @grab is some(held) and held.is_drag { held } else { none }
 
@@ -70,10 +63,10 @@ pub fn press(event: PointerEvent) {
     start: point,
     at: point,
     offset: centre - point,
-    framing: Framing { width: event.width, height: event.height, scrolled: window.scroll_y },
     was_selected,
   }
 
+  steady.hold(event)
   selection.select(unit.kind)
 
   // The next tap on the room is then for this unit, and not for a wall.
@@ -128,7 +121,10 @@ fn drop(held: Grab) {
 }
 
 // Leaves the unit where it was.
-pub fn let_go() { @grab = none }
+pub fn let_go() {
+  @grab = none
+  steady.let_go()
+}
 
 // A key or another finger can change the kitchen in the middle of a drag, which then ends.
 task let_go_after_changes {
