@@ -38,8 +38,12 @@ main { display: grid; grid-template-columns: minmax(0, 1fr) min(27.5rem, 40%); g
 .workshop { display: grid; grid-template-rows: minmax(0, 1fr) auto; gap: 0.5rem; min-height: 0 }
 aside { display: flex; flex-direction: column; gap: 0.75rem; min-height: 0; padding-top: clamp(0px, 20dvh - 7rem, 4rem) }
 /* A button that has colours of its own keeps them, as do those on Stet's notices. */
-button:not(.primary, .danger, .ghost, .plain, [role=tab], :where(.designer li *, #notices *)) { border: 1px solid var(--rule); background: var(--sheet) }
-button:not(.primary, .danger, .ghost, .plain, [role=tab], :where(.designer li *, #notices *)):enabled:hover { border-color: var(--muted-foreground) }
+button:not(.primary, .danger, .ghost, .plain, [role=tab], :where(.designer li *, #notices *)) {
+  border: 1px solid var(--rule);
+  background: var(--sheet);
+
+  &:enabled:hover { border-color: var(--muted-foreground) }
+}
 
 /* The toolbar */
 .toolbar { display: flex; flex-wrap: wrap; justify-content: center; gap: 0.4rem 1.5rem }
@@ -49,6 +53,7 @@ button:not(.primary, .danger, .ghost, .plain, [role=tab], :where(.designer li *,
 
 /* The recipe card */
 .recipe {
+  --row-border: 1px;
   min-height: 0;
   overflow-y: auto;
   padding: 1.1rem 1.25rem 0.6rem;
@@ -62,15 +67,17 @@ button:not(.primary, .danger, .ghost, .plain, [role=tab], :where(.designer li *,
 .recipe h2 { margin: 0; font-family: var(--font-heading); font-size: 1.75rem }
 .recipe .tip { margin: 0.4rem 0 0.8rem; color: var(--muted-foreground) }
 .recipe ol { margin: 0; padding: 0; list-style: none }
-.recipe li { margin: 0; border-top: 1px dashed var(--rule) }
+.recipe li { margin: 0; border-top: var(--row-border) dashed var(--rule) }
 
+/* A step's ground sticks out on both sides of its list, so that its words line up with the card's. */
 .step, .step-gauge {
+  --overhang: 0.5rem;
   display: grid;
   grid-template-columns: auto 1fr;
   gap: 0.15rem 0.7rem;
-  width: calc(100% + 1rem);
-  margin: 0.15rem -0.5rem;
-  padding: 0.4rem 0.5rem;
+  width: calc(100% + 2 * var(--overhang));
+  margin: 0.15rem calc(-1 * var(--overhang));
+  padding: 0.4rem var(--overhang);
   border-radius: 8px;
   text-align: start;
   overflow-wrap: anywhere;
@@ -135,9 +142,8 @@ button:not(.primary, .danger, .ghost, .plain, [role=tab], :where(.designer li *,
 .report strong { color: var(--tone) }
 .report p { margin: 0.15rem 0 0 }
 .report.blocked { --tone: var(--bad) }
-.report.served { --tone: var(--good) }
-
-.report.served { display: grid; grid-template-columns: auto 1fr; align-items: center; column-gap: 0.9rem }
+/* :where lets a phone's rule for every report override this one. */
+.report:where(.served) { --tone: var(--good); display: grid; grid-template-columns: auto 1fr; align-items: center; column-gap: 0.9rem }
 .report .plate { grid-row: span 2; animation: serve 0.6s ease-out }
 @keyframes serve { from { scale: 0.2; rotate: -200deg } }
 
@@ -195,19 +201,26 @@ dialog.help { width: 50rem; max-width: calc(100vw - 1.5rem) }
 /* On a narrow screen the recipe goes below the kitchen, which shrinks until there's room for a step.
    Once the kitchen is as small as it may be, the report gives way, and after that the page scrolls. */
 @media (max-width: 52rem) {
+  /* Flex items share a shortfall in proportion to their shrink factors, and can't be told to take
+     turns. One with this factor takes all but a sliver of it, until it's down to its least size. */
+  :root { --shrinks-first: 1000000 }
+
+  /* The page is one column */
   .page { grid-template-columns: minmax(0, 1fr); max-height: none; gap: 0; padding: 0.4rem 0.75rem 0 }
-  .masthead { gap: 0 }
-  .masthead h1 { font-size: 1.15rem }
-  .masthead > button, .toolbar button { height: 2.5rem; min-height: 0; padding-inline: 0.55rem; font-size: 0.9rem }
-  .toolbar button { gap: 0.25rem; padding-inline: 0.45rem }
-  .masthead .icon, .toolbar .icon { width: 2.2rem; min-width: 0; padding: 0 }
   main { display: flex; flex-direction: column; gap: 0.2rem }
   aside, .workshop { display: contents }
-  #board { flex: 0 1000000 auto; height: auto; max-height: max(62dvh, 16rem) }
+  #board { flex: 0 var(--shrinks-first) auto; height: auto; max-height: max(62dvh, 16rem) }
 
+  /* The masthead and the toolbar */
+  .masthead { gap: 0 }
+  .masthead h1 { font-size: 1.15rem }
+  .masthead > button { height: 2.5rem; min-height: 0; padding-inline: 0.55rem; font-size: 0.9rem }
   .toolbar, .toolbar [role=group] { column-gap: 0.15rem; row-gap: 0.2rem }
+  .toolbar button { gap: 0.25rem; height: 2.5rem; min-height: 0; padding-inline: 0.45rem; font-size: 0.9rem }
+  .masthead .icon, .toolbar .icon { width: 2.2rem; min-width: 0; padding: 0 }
   .advice { font-size: 0.8rem }
 
+  /* The recipe card */
   .recipe { display: grid; flex: 1 0 auto; grid-template: auto 1fr / minmax(0, 1fr); padding: 0.2rem 0 0; border-top-width: 3px; font-size: 0.9rem }
   .recipe > header { display: flex; align-items: center; justify-content: space-between; gap: 0.4rem; padding: 0 0.4rem 0.2rem 0.7rem }
   .recipe hgroup { min-width: 0; gap: 0 }
@@ -217,41 +230,64 @@ dialog.help { width: 50rem; max-width: calc(100vw - 1.5rem) }
   .step-numbers { display: flex; gap: 0.15rem }
   .step-numbers button { width: 2rem; height: 2rem }
   .step-numbers [aria-pressed=true] { box-shadow: inset 0 0 0 2px currentColor }
-  .scroller { display: grid; grid-template-columns: minmax(0, 1fr) }
+
+  /* Its steps. A gauge is an unseen copy of a step, which keeps the card tall enough for it (see
+     Scroller in recipe.stet). The two have to wrap alike, so they share every rule for what's inside
+     them, and the gauge's margins are worked out from what lies round the step. */
+  .scroller { --list-padding: 0.6rem; display: grid; grid-template-columns: minmax(0, 1fr) }
   .scroller > * { grid-area: 1 / 1 }
-  .scrolled { display: flex; flex-direction: column; contain: size; overflow-y: auto; padding-inline: 0.6rem; scrollbar-width: thin }
+  .scrolled { display: flex; flex-direction: column; contain: size; overflow-y: auto; padding-inline: var(--list-padding); scrollbar-width: thin }
   .step, .step-gauge { margin-block: 0; padding-block: 0.25rem; gap: 0 0.5rem; font-size: inherit; line-height: 1.3 }
-  .step-gauge { display: grid; visibility: hidden; width: auto; margin: 1px 0.1rem }
+  .step-gauge { display: grid; visibility: hidden; width: auto; margin: var(--row-border) calc(var(--list-padding) - var(--overhang)) }
   .needs { font-size: 0.75rem; line-height: 1.75 }
 
+  /* The draft's card */
   .designer { grid-template-rows: auto auto 1fr }
   .designer > header { margin: 0 }
   .designer hgroup, .designer input:focus ~ .step-numbers { display: none }
   .designer [role=tablist] { padding-inline: 0.7rem }
   .designer :is([role=tab], header input[aria-label=Title]) { height: 2.2rem; min-height: 0; margin-top: 0; padding-block: 0 }
-  .designer .scroller { min-height: 8rem }
-  /* A draft's step has its handle and its pencil in its top corners, so that its doors get the whole
-     width. Their sizes are set here, since the gauge has to wrap just as the step does. */
-  .designer .scrolled:has(.step-row) { padding-inline: 0.3rem }
-  .designer li { gap: 0; padding: 0 }
-  .designer li button:not(.step) { position: relative; align-self: start; width: 2rem; min-width: 0; height: 2rem; min-height: 0; margin-inline: 0 -2rem }
-  .designer li .step-row button.icon { width: 2.5rem; margin-inline: -2.5rem 0 }
-  .designer .step-gauge { margin-inline: calc(0.3rem + 1px) }
-  .designer :is(.step, .step-gauge) { padding: 0.15rem 0.4rem; column-gap: 0.35rem; line-height: 1.15 }
-  .designer :is(.step, .step-gauge) .step-number { grid-row: auto; margin-inline-start: 1.6rem }
-  .designer :is(.step, .step-gauge) strong { align-self: center; margin-inline-end: 2rem }
-  .designer .needs { grid-column: 1 / -1; line-height: 1.65 }
 
+  /* Its steps have no overhang, and each is in a row with a border. The handle and the pencil lie
+     over a step's top corners and take none of its width, so that its doors get all of that. Only
+     the number and the words make way for them. */
+  .designer .scroller { --rows-padding: 0.3rem; --handle: 2rem; --pencil: 2.5rem; min-height: 8rem }
+  .designer .scrolled:has(.step-row) { padding-inline: var(--rows-padding) }
+  .designer li { gap: 0; padding: 0; border-inline-width: var(--row-border) }
+  .designer .step-gauge { margin-inline: calc(var(--rows-padding) + var(--row-border)) }
+  .designer li button:not(.step) { position: relative; align-self: start; width: var(--handle); min-width: 0; height: 2rem; min-height: 0; margin-inline: 0 calc(-1 * var(--handle)) }
+  .designer li .step-row button.icon { width: var(--pencil); margin-inline: calc(-1 * var(--pencil)) 0 }
+  .designer :is(.step, .step-gauge) {
+    padding: 0.15rem 0.4rem;
+    column-gap: 0.35rem;
+    line-height: 1.15;
+
+    .step-number { grid-row: auto; margin-inline-start: calc(var(--handle) - 0.4rem) }
+    strong { align-self: center; margin-inline-end: calc(var(--pencil) - 0.5rem) }
+    .needs { grid-column: 1 / -1; line-height: 1.65 }
+  }
+
+  /* The buttons stay at the foot of the screen */
   .verdict { position: sticky; bottom: 0; flex-direction: column; margin: 0 -0.75rem; padding: 0.2rem 0.75rem 0.4rem; background: var(--paper) }
   .verdict-buttons button { min-height: 2.75rem }
 
   /* A report that's squeezed scrolls under its heading, and keeps at least a line of each. */
   .verdict:has(.report) { min-height: 7rem }
   .verdict [role=status] { display: flex; flex-direction: column; min-height: 0 }
-  .report, .report.served { position: relative; display: flex; flex-direction: column; align-items: stretch; overflow-y: auto; scrollbar-width: thin }
-  .report { margin: 0 0 0.4rem; padding: 0 0.75rem; font-size: 0.9rem; line-height: 1.3 }
+  .report {
+    position: relative;
+    display: flex;
+    flex-direction: column;
+    align-items: stretch;
+    overflow-y: auto;
+    margin: 0 0 0.4rem;
+    padding: 0 0.75rem;
+    font-size: 0.9rem;
+    line-height: 1.3;
+    scrollbar-width: thin;
+  }
   .report strong { position: sticky; top: 0; min-height: 1.5rem; overflow-y: auto; padding-top: 0.35rem; background: inherit }
-  .report p { flex-shrink: 1000000; min-height: 1.5rem; margin: 0 }
+  .report p { flex-shrink: var(--shrinks-first); min-height: 1.5rem; margin: 0 }
   .report p span { display: block; padding-block: 0.1rem 0.35rem }
   .report.served { padding-left: 3.7rem }
   .report .plate { position: absolute; top: 0.3rem; left: 0.65rem; width: 2.4rem; height: 2.4rem; border-width: 3px; font-size: 1.1rem }
