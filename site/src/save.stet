@@ -14,7 +14,7 @@ pub Played is Json
 
 // This is the shape of the stored text. Its first three fields are about the ten, and are older
 // than designing. So the ten's kitchens and scores are stored apart from those in `own`, which
-// `played` and `set_played` hide from the code that uses them.
+// `played`, `set_played` and `scores` hide from the code that uses them.
 //
 // `latest_design` takes the place of `latest` while that's the draft or one of the player's own.
 // Those have no ids, since a dinner is known by all that it is.
@@ -67,11 +67,15 @@ fn Saved.set_played(edit self, pick: Pick, played: Played) {
   }
 }
 
-// The ten, and then the player's own.
-fn Saved.dinners(self) -> List<Pick> {
-  claim every pick: Pick { result.has(pick) == (pick != :draft and @has(pick)) }
+// Every best count, with its dinner. This is quicker than asking `played` about each, since a
+// design is a large key to look up.
+fn Saved.scores(self) -> List<(Pick, Int?)> {
+  claim every pick: Pick {
+    if @played(pick).best_paces is some(paces) { result.has((pick, some(paces))) }
+  }
 
-  Dish.all.map(dish => Pick.dish(dish)) + @own.keys().map(dinner => Pick.own(dinner))
+  @best_paces.map((dish, paces) => (Pick.dish(dish), some(paces)))
+    + @own.map((dinner, played) => (Pick.own(dinner), played.best_paces))
 }
 
 // Visiting a design forgets which of the ten was open before it. So if the design goes, it's the
@@ -134,15 +138,16 @@ pub fn read_save(text: Str) -> Saved? {
   var saved = json.try_decode<Saved>(text) else try salvage(text)
   if saved.draft is some(draft) and not draft.is_sound() { saved.draft = none }
   saved.own.retain((dinner, _) => is_finished(dinner))
-  dinners = saved.dinners()
-  for index, pick in dinners {
+  scores = saved.scores()
+  for index, (pick, best) in scores {
     invariant every other: Pick {
-      if saved.played(other).best_paces is some(paces) { paces >= 1 or dinners[index..].has(other) }
+      if saved.played(other).best_paces is some(paces) {
+        paces >= 1 or scores[index..].has((other, some(paces)))
+      }
     }
 
-    played = saved.played(pick)
-    if played.best_paces is some(paces) and paces < 1 {
-      saved.set_played(pick, Played { ..played, best_paces: none })
+    if best is some(paces) and paces < 1 {
+      saved.set_played(pick, Played { ..saved.played(pick), best_paces: none })
     }
   }
 
