@@ -1,5 +1,5 @@
 import test_tabs { css, open_tab, role }
-import ./helpers { cook_quickly, piece, place_of, take_every_hint }
+import ./helpers { cook_quickly, drag_to, piece, place_of, skip_to_the_end, take_every_hint }
 
 with test_tabs
 
@@ -11,6 +11,20 @@ test "the first dinner shows its room, its units and its recipe" {
   expect tab.name_of(css("#unit-cupboard")) == "Cupboard, in the delivery"
   expect tab.texts(css(".step .needs"))
     == ["Stand at worktop and open cupboard", "Stand at worktop and open fridge"]
+}
+
+test "the first dinner is served as README.md shows" {
+  tab = open_tab("/")
+  drag_to(tab, :cupboard, 4, 1)
+  tab.click("Cook")
+  expect skip_to_the_end(tab)
+    == "Stopped at step 1: Find the bread / The cupboard door hits the cook."
+  for target in [piece(:cupboard), "Flip hinge", "Cook"] { tab.click(target) }
+  expect skip_to_the_end(tab)
+    == "Stopped at step 2: Butter it to the edges / The fridge door hits the wall."
+  for target in [piece(:fridge), "Flip hinge", "Carry on from step 2"] { tab.click(target) }
+  expect skip_to_the_end(tab)
+    == "Dinner is served, in 12 paces! / That's as brisk as the chef's own kitchen, and earns a star."
 }
 
 test "the whole menu can be played through" {
